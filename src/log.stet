@@ -1,0 +1,132 @@
+// Reads the lines of statement logs, and puts their statements in the order that they happened.
+import time
+
+pub type Action =
+  | begin
+  | read(Text)   // of a row
+  | write(Text)  // to a row
+  | savepoint(Text)
+  | rollback_to(Text)  // a savepoint
+  | release(Text)      // a savepoint
+  | commit
+  | rollback
+  | disconnect
+
+// Where a statement was logged. `file` counts the logs from 0, in the order that they were read.
+pub data Place { file: Int, line: Int }
+
+pub data Statement {
+  place: Place,
+  time: time.Timestamp,
+  connection: Text,
+  action: Action,
+  note: Text = "",  // What follows the row of a read or a write. It's only shown, never compared.
+}
+
+pub table Problem | message: LogLine {
+  not_utf8        | "the line isn't UTF-8"
+  too_short       | "expected a time, a connection and a statement"
+  bad_time        | "expected a time such as 2027-01-06T09:30:00.250Z"
+  unknown_verb    | "expected begin, read, write, savepoint, release, rollback, commit or disconnect"
+  no_row          | "expected a row after read or write"
+  bad_savepoint   | "expected one savepoint name"
+  extra_words     | "unexpected words after the statement"
+  time_goes_back  | "this is earlier than the connection's previous statement"
+}
+
+pub data BadLine { place: Place, problem: Problem }
+
+const blank = ascii_set(" \t")
+
+// Returns the first word of trimmed text, and the rest of it.
+fn cut_word(text: Str) -> (Str, Str) {
+  end = text.find_in(blank) else text.size
+  (text[..end], text[end..].trim_start())
+}
+
+// Reads NAME, or SAVEPOINT NAME as SQL allows.
+fn parse_savepoint_name(text: Str) -> Text {
+  match text.words().list() {
+    [name] => name
+    [keyword, name] if keyword.equals_no_case_ascii("savepoint") => name
+    else => fail Problem.bad_savepoint
+  }
+}
+
+// Returns the action and its note.
+fn parse_action(text: Str) -> (Action, Str) {
+  (word, rest) = cut_word(text)
+  (operand, after_operand) = cut_word(rest)
+  match word.lower_ascii() {
+    "read" | "write" if operand.is_empty() => fail Problem.no_row
+    "read" => (:read(operand), after_operand)
+    "write" => (:write(operand), after_operand)
+    "savepoint" => (:savepoint(parse_savepoint_name(rest)), "")
+    "release" => (:release(parse_savepoint_name(rest)), "")
+    "rollback" if operand.equals_no_case_ascii("to") => {
+      (:rollback_to(parse_savepoint_name(after_operand)), "")
+    }
+    "begin" | "commit" | "rollback" | "disconnect" if not rest.is_empty() => {
+      fail Problem.extra_words
+    }
+    "begin" => (:begin, "")
+    "commit" => (:commit, "")
+    "rollback" => (:rollback, "")
+    "disconnect" => (:disconnect, "")
+    else => fail Problem.unknown_verb
+  }
+}
+
+// Returns none for a blank line or a comment.
+fn parse_line(line: [u8], place: Place) -> Statement? {
+  text = (line.utf8() else fail Problem.not_utf8).trim()
+  if text.is_empty() or text.starts_with("#") { return none }
+
+  (stamp, after_stamp) = cut_word(text)
+  (connection, rest) = cut_word(after_stamp)
+  if rest.is_empty() { fail Problem.too_short }
+  logged_at = time.Timestamp.parse(stamp) catch _ { fail Problem.bad_time }
+  (action, note) = parse_action(rest)
+  Statement { place, time: logged_at, connection, action, note }
+}
+
+// Gathers the statements of one or more logs.
+pub type Collector {
+  statements: List<Statement> = [],
+  latest_by_connection: Map<Text, time.Timestamp> = Map(),
+}
+
+pub fn Collector.new() -> Collector { Collector {} }
+
+pub fn Collector.add_line(edit self, line: [u8], place: Place) {
+  parsed = parse_line(line, place) catch problem { fail BadLine { place, problem } }
+  statement = take parsed else return
+
+  // Sorting by time would otherwise reorder what one connection did.
+  edit latest = @latest_by_connection.get_or_insert(statement.connection, statement.time)
+  if statement.time < latest { fail BadLine { place, problem: :time_goes_back } }
+  latest = statement.time
+  @statements.push(statement)
+}
+
+// Statements with the same time stay in the order that they were read.
+pub fn Collector.into_statements(take self) -> List<Statement> {
+  var statements = take @statements
+  statements.sort_by(statement => statement.time.to_parts())
+  statements
+}
+
+// The action as a log spells it.
+pub fn Action.text(self) -> Text {
+  match self {
+    :begin => "begin"
+    :read(row) => "read {row}"
+    :write(row) => "write {row}"
+    :savepoint(name) => "savepoint {name}"
+    :rollback_to(name) => "rollback to {name}"
+    :release(name) => "release {name}"
+    :commit => "commit"
+    :rollback => "rollback"
+    :disconnect => "disconnect"
+  }
+}
