@@ -1,0 +1,110 @@
+// Groups statements into transactions.
+import ./log { Action, Statement }
+
+// A statement's index in the merged log. Comparing two says which statement came first.
+pub type Position = Size
+
+// What a statement does on a connection that has no open transaction, unless it's `begin`.
+pub type Mode =
+  | implicit_begin  // It starts a transaction, as in standard SQL.
+  | autocommit      // It's a whole transaction, and commits at once.
+
+pub type Outcome = committed | rolled_back | disconnected | open
+
+pub data Transaction { connection: Text, positions: List<Position>, outcome: Outcome }
+
+pub fn Transaction.last_position(self) -> Position { @positions[@positions.size - 1] }
+
+// `owners` gives each statement's transaction, as an index into `transactions`.
+pub type Grouping {
+  pub readonly statements: List<Statement>,
+  pub readonly transactions: List<Transaction>,
+  pub readonly owners: List<Size>,
+}
+  claim @owners.size == @statements.size
+  claim is_partition(@transactions, @owners)
+  claim every transaction in @transactions { is_well_formed(transaction, @statements) }
+
+// Every statement is in its owner, and in no other transaction.
+spec fn is_partition(transactions: [Transaction], owners: [Size]) -> Bool {
+  (every position, owner in owners {
+    owner < transactions.size and transactions[owner].positions.has(position)
+  })
+    and every id, transaction in transactions {
+      every position in transaction.positions { position < owners.size and owners[position] == id }
+    }
+}
+
+// A transaction is one connection's statements, each once and in order. It doesn't go on past a
+// commit, a rollback or a disconnect, and that statement decides its outcome.
+spec fn is_well_formed(transaction: Transaction, statements: [Statement]) -> Bool {
+  positions = transaction.positions
+  positions.size > 0
+    and (every i in 0..positions.size {
+      every j in 0..i { positions[j] < positions[i] }
+    })
+    and every i, position in positions {
+      position < statements.size
+        and statements[position].connection == transaction.connection
+        and if i < positions.size - 1 {
+          statements[position].action is not :commit | :rollback | :disconnect
+        } else {
+          match statements[position].action {
+            :commit => transaction.outcome is :committed
+            :rollback => transaction.outcome is :rolled_back
+            :disconnect => transaction.outcome is :disconnected
+            else => transaction.outcome is :open or (transaction.outcome is :committed and i == 0)
+          }
+        }
+    }
+}
+
+table outcome_after(action: Action, is_first: Bool, mode: Mode) -> Outcome {
+  :commit     | _    | _           => :committed
+  :rollback   | _    | _           => :rolled_back
+  :disconnect | _    | _           => :disconnected
+  :begin      | _    | _           => :open
+  _           | true | :autocommit => :committed
+  _           | _    | _           => :open
+}
+
+// Transactions are numbered in the order that they started.
+pub fn group(take statements: List<Statement>, mode: Mode) -> Grouping {
+  claim result.statements == old statements
+
+  var transactions = List<Transaction>(), owners = List<Size>()
+  var open_by_connection = Map<Text, Size>()
+  for position, statement in statements {
+    invariant owners.size == position
+    invariant is_partition(transactions, owners)
+    invariant every transaction in transactions { is_well_formed(transaction, statements) }
+    invariant every connection, id in open_by_connection {
+      id < transactions.size
+        and transactions[id].connection == connection
+        and transactions[id].outcome is :open
+    }
+
+    id = open_by_connection.get(statement.connection) else transactions.size
+    is_first = id == transactions.size
+    outcome = outcome_after(statement.action, is_first, mode)
+    if is_first {
+      transactions.push(Transaction {
+        connection: statement.connection,
+        positions: [position],
+        outcome,
+      })
+    } else {
+      transactions[id].positions.push(position)
+      transactions[id].outcome = outcome
+    }
+
+    owners.push(id)
+    if outcome is :open {
+      open_by_connection[statement.connection] = id
+    } else {
+      _ = open_by_connection.swap_remove(statement.connection)
+    }
+  }
+
+  Grouping { statements, transactions, owners }
+}

@@ -1,0 +1,31 @@
+import ./helpers { statements_of }
+
+fn groups(script: Str, mode: Mode = :implicit_begin) -> Text {
+  transactions = group(statements_of(script), mode).transactions
+  transactions.map(each_one => "{each_one.positions} {each_one.outcome.name}").join("; ")
+}
+
+test "untangles interleaved connections" {
+  expect groups("a read x; b read x; a commit; b write x; a write y; b rollback")
+    == "[0, 2] committed; [1, 3, 5] rolled_back; [4] open"
+  expect groups("") == ""
+}
+
+test "a connection's name can be used again after it disconnects" {
+  expect groups("a write x; a disconnect; a commit") == "[0, 1] disconnected; [2] committed"
+}
+
+test "an ending with nothing to end is a transaction of its own" {
+  expect groups("a commit; a rollback; a disconnect", each(Mode.all))
+    == "[0] committed; [1] rolled_back; [2] disconnected"
+}
+
+test "savepoints and a second begin don't end a transaction" {
+  expect groups("a begin; a savepoint s; a rollback to s; a release s; a begin", each(Mode.all))
+    == "[0, 1, 2, 3, 4] open"
+}
+
+test "with autocommit, only begin holds a transaction open" {
+  expect groups("a write x; a begin; a write x; a rollback; a read x", :autocommit)
+    == "[0] committed; [1, 2, 3] rolled_back; [4] committed"
+}

@@ -1,0 +1,27 @@
+import time
+import ./log
+
+// Turns a script such as "a read x; b commit" into a log with one second between its statements.
+// A step such as "wait 60" adds that many seconds, and no line.
+pub fn log_text(script: Str) -> Text {
+  var text = "", now = time.parse("2027-01-06T09:00:00Z") else panic("a valid time")
+  for step in script.split(';') {
+    if step.trim().strip_prefix("wait ") is some(seconds) {
+      now += (seconds.to_int() else panic("a number of seconds")) * 1s
+    } else if not step.is_blank() {
+      text.add("{now} {step.trim()}\n")
+      now += 1s
+    }
+  }
+
+  text
+}
+
+pub fn statements_of(script: Str) -> List<log.Statement> {
+  var collector = log.Collector.new()
+  for index, line in log_text(script).lines() {
+    collector.add_line(line, log.Place { file: 0, line: index + 1 })
+  }
+
+  collector.into_statements()
+}
