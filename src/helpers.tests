@@ -1,4 +1,6 @@
 import time
+import ./grouping
+import ./history { History }
 import ./log
 
 // Turns a script such as "a read x; b commit" into a log with one second between its statements.
@@ -24,4 +26,8 @@ pub fn statements_of(script: Str) -> List<log.Statement> {
   }
 
   collector.into_statements()
+}
+
+pub fn history_of(script: Str, mode: grouping.Mode = :implicit_begin) -> History {
+  History(grouping.group(statements_of(script), mode))
 }
