@@ -1,10 +1,15 @@
 import cli
 import io
+import ./grouping
+import ./history { History }
 import ./log
+import ./report { Report }
 
 // Rebuilds transactions from statement logs.
 data Options {
   logs: List<cli.FileOrDash>,  // the logs to merge, or standard input if there are none
+  autocommit: Bool,            // a statement outside `begin` commits at once
+  all: Bool,                   // list every transaction and its statements
 }
 
 Options is cli.Cli { logs as "LOG" }
@@ -39,6 +44,13 @@ fn main() -> u8 {
     return io.report(exit_trouble, "txlog: {e.message}")
   }
 
-  Console.print(statements.size.with_noun("statement", "statements"))
+  mode: grouping.Mode = if options.autocommit { :autocommit } else { :implicit_begin }
+  history = History(grouping.group(statements, mode))
+  log_names: List<Text> = options.logs.map(operand => operand.text())
+  report = Report { history, log_names, lists_all: options.all }
+  io.with_stdout(add => report.write(add)) catch e {
+    return io.report(exit_trouble, "txlog: the report is incomplete: {e}")
+  }
+
   0
 }

@@ -1,5 +1,6 @@
 // These tests run the real main on a simulated machine.
 import server/scenarios { CommandResult, run_command }
+import ./helpers { log_text }
 
 fn with_tool(scene: fn()) {
   files: [(Str, [u8])] = [
@@ -31,5 +32,57 @@ test "a log that can't be read gives an error and no report" with scenarios {
     expect run_command("a.log none")
       == CommandResult { exit_code: 2, stderr: "txlog: none: no such file or folder\n" }
     expect run_command("--nope").exit_code == 2
+  })
+}
+
+test "counts the transactions by how they ended" with scenarios {
+  with_tool(() => {
+    input = log_text(
+      "a read x; a commit; a disconnect; b read x; b rollback; c read x; c disconnect; d read x"
+    )
+    expect run_command("", input: input).stdout.lines()[0]
+      == "8 statements in 5 transactions: 1 committed, 1 rolled back, 1 ended by a disconnect, 1 still open, 1 empty."
+    expect run_command("--autocommit", input: input).stdout.lines()[0]
+      == "8 statements in 8 transactions: 4 committed, 4 empty."
+    expect run_command("--all").stdout.lines()[0] == "0 statements in 0 transactions."
+  })
+}
+
+// The part of the report from this heading on.
+fn report_from(title: Str, arguments: Str, script: Str = "") -> Text {
+  output = run_command(arguments, input: log_text(script)).stdout
+  start = output.find_bytes("\n{title}\n") else return ""
+  output[start + 1..].trim_end()
+}
+
+test "--all lists each statement under its transaction" with scenarios {
+  with_tool(() => {
+    script = "a write x v=1; a savepoint s; b write z; a write y; a rollback to s; a commit"
+    expect report_from("Transactions", "--all", script) == """
+      Transactions
+      ============
+      T1 (a), committed
+        line 1  2027-01-06T09:00:00.000Z  write x v=1    survived
+        line 2  2027-01-06T09:00:01.000Z  savepoint s
+        line 4  2027-01-06T09:00:03.000Z  write y        undone at line 5
+        line 5  2027-01-06T09:00:04.000Z  rollback to s
+        line 6  2027-01-06T09:00:05.000Z  commit
+
+      T2 (b), still open
+        line 3  2027-01-06T09:00:02.000Z  write z  not committed
+      """
+    expect report_from("Transactions", "", script) == ""
+    expect report_from("Transactions", "--all a.log b.log").contains("  b.log:2  ")
+  })
+}
+
+test "warns of what it had to guess" with scenarios {
+  with_tool(() => {
+    expect report_from("Warnings", "", "a begin; a begin; a rollback to s") == """
+      Warnings
+      ========
+        line 2  T1 (a)  begin: a transaction was already open, and it carries on
+        line 3  T1 (a)  rollback to s: no such savepoint, so it's taken to be older than the log
+      """
   })
 }
