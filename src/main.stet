@@ -3,13 +3,15 @@ import io
 import ./grouping
 import ./history { History }
 import ./log
+import ./reads { Reads }
 import ./report { Report }
+import ./versions { Versions }
 
 // Rebuilds transactions from statement logs.
 data Options {
   logs: List<cli.FileOrDash>,  // the logs to merge, or standard input if there are none
   autocommit: Bool,            // a statement outside `begin` commits at once
-  all: Bool,                   // list every transaction and its statements
+  all: Bool,                   // list every transaction, and what each read saw
 }
 
 Options is cli.Cli { logs as "LOG" }
@@ -45,9 +47,9 @@ fn main() -> u8 {
   }
 
   mode: grouping.Mode = if options.autocommit { :autocommit } else { :implicit_begin }
-  history = History(grouping.group(statements, mode))
+  reads = Reads(Versions(History(grouping.group(statements, mode))))
   log_names: List<Text> = options.logs.map(operand => operand.text())
-  report = Report { history, log_names, lists_all: options.all }
+  report = Report { reads, log_names, lists_all: options.all }
   io.with_stdout(add => report.write(add)) catch e {
     return io.report(exit_trouble, "txlog: the report is incomplete: {e}")
   }

@@ -86,3 +86,12 @@ test "warns of what it had to guess" with scenarios {
       """
   })
 }
+
+test "--all says what each read saw" with scenarios {
+  with_tool(() => {
+    script = "a read x; a write x; a read x; a commit; b read x"
+    listing = report_from("Transactions", "--all", script)
+    expect listing.lines().filter_map(line => line.cut_text("  saw ").1)
+      == ["the row from before the log", "its own write at line 2", "T1 (a)'s write at line 2"]
+  })
+}
