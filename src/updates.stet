@@ -1,0 +1,145 @@
+// Finds the updates that overwrote another transaction's commit without having read it.
+import ./grouping { Position }
+import ./history { History }
+import ./reads { Reads, is_read_and_write, stands_at }
+import ./versions { Version, is_version }
+
+// A transaction read a row, and then committed a write to it. `version` is its last such write.
+pub data Update { row: Text, reading: Position, version: Version }
+
+// A read of a write's row, earlier in its transaction, that saw committed data. A read of the
+// transaction's own write doesn't count, since it shows nothing of what others have committed.
+spec fn informs(history: History, reading: Position, write: Position) -> Bool {
+  reading < write
+    and is_read_and_write(history, reading, write)
+    and every own: Position { not stands_at(history, own, reading) }
+}
+
+// The write rests on the latest read that informs it.
+pub spec fn rests_on(history: History, write: Position, reading: Position) -> Bool {
+  informs(history, reading, write) and every other: Position {
+    if informs(history, other, write) { other <= reading }
+  }
+}
+
+pub spec fn is_update(history: History, update: Update) -> Bool {
+  is_version(history, update.row, update.version)
+    and rests_on(history, update.version.write, update.reading)
+    and every other: Version {
+      if is_version(history, update.row, other) and other.commit == update.version.commit {
+        other.write <= update.version.write
+      }
+    }
+}
+
+// Takes each write to the read that it rests on, if it has one.
+fn find_bases(reads: Reads) -> Map<Position, Position> {
+  claim every write: Position, reading: Position {
+    (result.get(write) == reading) == rests_on(reads.versions.history, write, reading)
+  }
+
+  history = reads.versions.history
+  var bases = Map<Position, Position>(), latest_reads = Map<(Size, Text), Position>()
+  for position, statement in history.grouping.statements {
+    invariant every write: Position, reading: Position {
+      (bases.get(write) == reading) == (write < position and rests_on(history, write, reading))
+    }
+
+    invariant every key, reading in latest_reads {
+      reading < position
+        and history.grouping.owners[reading] == key.0
+        and history.statement(reading).action == :read(key.1)
+        and every own: Position { not stands_at(history, own, reading) }
+    }
+
+    invariant every reading in 0..position {
+      if history.statement(reading).action is :read(row)
+          and every own: Position { not stands_at(history, own, reading) } {
+        latest_reads.get((history.grouping.owners[reading], row)) is some(latest)
+          and reading <= latest
+      }
+    }
+
+    owner = history.grouping.owners[position]
+    if statement.action is :read(row) and reads.source(position, row) is not :own(_) {
+      latest_reads[(owner, row)] = position
+    } else if statement.action is :write(row) and latest_reads.get((owner, row)) is some(reading) {
+      bases[position] = reading
+    }
+  }
+
+  bases
+}
+
+// Returns the updates in the order of their writes.
+pub fn find_updates(reads: Reads) -> List<Update> {
+  claim every update: Update {
+    result.has(update) == is_update(reads.versions.history, update)
+  }
+
+  history = reads.versions.history
+  bases = find_bases(reads)
+  var updates = List<Update>()
+  for write, statement in history.grouping.statements {
+    invariant every update: Update {
+      updates.has(update) == (update.version.write < write and is_update(history, update))
+    }
+
+    :write(row) = statement.action else continue
+    :committed(commit) = history.fate(write) else continue
+    reading = bases.get(write) else continue
+    version = Version { commit, write }
+    if reads.versions.latest_before(row, commit + 1) == version {
+      updates.push(Update { row, reading, version })
+    }
+  }
+
+  updates
+}
+
+// The writes that were committed between the update's read and its write, oldest first.
+pub fn overwritten_by(reads: Reads, update: Update) -> [Version] {
+  require update.reading < update.version.write
+  claim every other: Version {
+    result.has(other)
+      == (is_version(reads.versions.history, update.row, other)
+        and update.reading < other.commit < update.version.write)
+  }
+
+  reads.versions.committed_in(update.row, update.reading + 1, update.version.write)
+}
+
+// Whether `other` is another transaction's surviving write to the row, and was committed between
+// the update's read and its write.
+spec fn is_lost_to(history: History, other: Version, update: Update) -> Bool {
+  is_version(history, update.row, other)
+    and history.grouping.owners[other.write] != history.grouping.owners[update.version.write]
+    and update.reading < other.commit < update.version.write
+}
+
+fn loses_a_commit(reads: Reads, update: Update) -> Bool {
+  spec history = reads.versions.history
+  claim if is_update(history, update) {
+    result == any other: Version { is_lost_to(history, other, update) }
+  }
+
+  overwritten = overwritten_by(reads, update)
+  prove if is_update(history, update) and overwritten.size > 0 {
+    is_lost_to(history, overwritten[0], update)
+  }
+
+  not overwritten.is_empty()
+}
+
+pub fn find_lost_updates(reads: Reads) -> List<Update> {
+  spec history = reads.versions.history
+  claim every update in result {
+    is_update(history, update) and any other: Version { is_lost_to(history, other, update) }
+  }
+
+  claim every update: Update, other: Version {
+    if is_update(history, update) and is_lost_to(history, other, update) { result.has(update) }
+  }
+
+  find_updates(reads).filter(update => loses_a_commit(reads, update))
+}
