@@ -5,9 +5,10 @@ import ./history { History }
 import ./log
 import ./reads { Reads }
 import ./report { Report }
+import ./updates { find_lost_updates, find_updates }
 import ./versions { Versions }
 
-// Rebuilds transactions from statement logs.
+// Rebuilds transactions from statement logs, and finds lost updates.
 data Options {
   logs: List<cli.FileOrDash>,  // the logs to merge, or standard input if there are none
   autocommit: Bool,            // a statement outside `begin` commits at once
@@ -16,6 +17,7 @@ data Options {
 
 Options is cli.Cli { logs as "LOG" }
 
+const exit_lost_updates: u8 = 1
 const exit_trouble: u8 = 2
 
 data Unreadable { message: LogLine }
@@ -48,11 +50,13 @@ fn main() -> u8 {
 
   mode: grouping.Mode = if options.autocommit { :autocommit } else { :implicit_begin }
   reads = Reads(Versions(History(grouping.group(statements, mode))))
+  updates = find_updates(reads)
+  lost_updates = find_lost_updates(reads, updates)
   log_names: List<Text> = options.logs.map(operand => operand.text())
-  report = Report { reads, log_names, lists_all: options.all }
+  report = Report { reads, updates, lost_updates, log_names, lists_all: options.all }
   io.with_stdout(add => report.write(add)) catch e {
     return io.report(exit_trouble, "txlog: the report is incomplete: {e}")
   }
 
-  0
+  if lost_updates.is_empty() { 0 } else { exit_lost_updates }
 }

@@ -95,3 +95,53 @@ test "--all says what each read saw" with scenarios {
       == ["the row from before the log", "its own write at line 2", "T1 (a)'s write at line 2"]
   })
 }
+
+test "the exit code says whether an update was lost" with scenarios {
+  with_tool(() => {
+    expect run_command("a.log").exit_code == 0
+    expect run_command("a.log b.log").exit_code == 1
+  })
+}
+
+test "draws a lost update as two columns" with scenarios {
+  with_tool(() => {
+    script = "a read x v=0; c write x v=1; c commit; b read x; b write x v=2; b commit; a write x v=3; a commit"
+    expect report_from("Lost updates", "", script) == """
+      Lost updates
+      ============
+      x: T1 (a) overwrote T3 (b)
+
+                2027-01-06    T1 (a)                              | T3 (b)
+        ----------------------------------------------------------+---------------------------------
+        line 1  09:00:00.000  read x v=0                          |
+                                (saw the row from before the log) |
+        line 4  09:00:03.000                                      | read x
+                                                                  |   (saw T2 (c)'s write at line 2)
+        line 5  09:00:04.000                                      | write x v=2
+                                                                  |   (overwritten)
+        line 6  09:00:05.000                                      | commit
+        line 7  09:00:06.000  write x v=3                         |
+                                (without seeing line 5)           |
+        line 8  09:00:07.000  commit                              |
+
+        These writes were also committed after the read, and never seen:
+        line 2  T2 (c)  write x v=1
+      """
+  })
+}
+
+test "an autocommitted write is drawn once" with scenarios {
+  with_tool(() => {
+    script = "a begin; a read x; b write x v=1; a write x; a commit"
+    drawing = report_from("Lost updates", "--autocommit", script)
+    expect drawing.count("write x v=1") == 1 and drawing.contains("(overwritten)")
+  })
+}
+
+test "a log can't send escapes to the terminal" with scenarios {
+  with_tool(() => {
+    script = "a! read x! !; b! write x! !; b! commit; a! write x!; a! release s!; a! commit"
+    outcome = run_command("--all", input: log_text(script.replace("!", "\u{1b}[2J")))
+    expect outcome.exit_code == 1 and not outcome.stdout.contains("\u{1b}")
+  })
+}

@@ -5,15 +5,25 @@ import unicode
 import ./grouping { Outcome, Position, Transaction }
 import ./history { History }
 import ./reads { Reads }
+import ./timeline
+import ./updates { Update, overwritten_by }
 
 pub data Report {
   reads: read Reads,
+  updates: [Update],  // In the order of their writes.
+  lost_updates: [Update],
   log_names: [Text],
   lists_all: Bool,  // Whether to list every transaction.
 }
 
 pub fn Report.write(self, add: fn([u8]) fails io.Error) {
   add(@summary())
+  add("{@lost_updates.size.with_noun("lost update", "lost updates")}.\n")
+
+  for index, update in @lost_updates {
+    add(if index == 0 { heading("Lost updates") } else { "\n" })
+    add(@lost_update(update))
+  }
 
   warnings = @warnings()
   if not warnings.is_empty() { add(heading("Warnings") + indented_table(warnings)) }
@@ -121,6 +131,56 @@ fn Report.remark(self, position: Position) -> Text {
     }
     else => ""
   }
+}
+
+fn Report.event(self, side: timeline.Side, position: Position, remark: Str = "") -> timeline.Event {
+  timeline.Event {
+    place: @place(position),
+    time: @history().statement(position).time.moment(),
+    side,
+    text: @statement_text(position),
+    remark,
+  }
+}
+
+// The update that ended with this write, unless the write wasn't based on a read.
+fn Report.update_of(self, write: Position) -> read Update? {
+  found = try @updates.get(@updates.partition_point(update => update.version.write < write))
+  if found.version.write == write { found } else { none }
+}
+
+// Draws the update on the left, and the last write that it overwrote on the right. Any earlier
+// ones are listed below.
+fn Report.lost_update(self, update: Update) -> Text {
+  overwritten = overwritten_by(@reads, update)
+  ours = update.version
+  theirs = overwritten.last() else panic("a lost update overwrote something")
+
+  var events = Map<Position, timeline.Event>()
+  events[update.reading] = @event(:left, update.reading, @remark(update.reading))
+  if @update_of(theirs.write) is some(their_update) {
+    events[their_update.reading] =
+      @event(:right, their_update.reading, @remark(their_update.reading))
+  }
+
+  // An autocommitted write is its own commit, so it replaces that event.
+  events[theirs.commit] = @event(:right, theirs.commit)
+  events[theirs.write] = @event(:right, theirs.write, "overwritten")
+  events[ours.write] = @event(:left, ours.write, "without seeing {@place(theirs.write)}")
+  events[ours.commit] = @event(:left, ours.commit)
+  in_order = events.keys().sorted().map(position => events[position])
+
+  var text = "{printable(update.row)}: {@owner(ours.write)} overwrote {@owner(theirs.write)}\n\n"
+  text += timeline.draw(@owner(ours.write), @owner(theirs.write), in_order)
+  earlier = overwritten[..overwritten.size - 1]
+  if not earlier.is_empty() {
+    text += "\n  These writes were also committed after the read, and never seen:\n"
+    text += indented_table(earlier.map(version => {
+      [@place(version.write), @owner(version.write), @statement_text(version.write)]
+    }))
+  }
+
+  text
 }
 
 fn Report.listing(self, transaction: Transaction) -> Text {

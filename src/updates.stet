@@ -131,8 +131,10 @@ fn loses_a_commit(reads: Reads, update: Update) -> Bool {
   not overwritten.is_empty()
 }
 
-pub fn find_lost_updates(reads: Reads) -> List<Update> {
+// `updates` is all of them, from `find_updates`.
+pub fn find_lost_updates(reads: Reads, updates: [Update]) -> List<Update> {
   spec history = reads.versions.history
+  proved require every update: Update { updates.has(update) == is_update(history, update) }
   claim every update in result {
     is_update(history, update) and any other: Version { is_lost_to(history, other, update) }
   }
@@ -141,5 +143,5 @@ pub fn find_lost_updates(reads: Reads) -> List<Update> {
     if is_update(history, update) and is_lost_to(history, other, update) { result.has(update) }
   }
 
-  find_updates(reads).filter(update => loses_a_commit(reads, update))
+  updates.filter(update => loses_a_commit(reads, update))
 }

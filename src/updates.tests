@@ -4,7 +4,7 @@ import ./versions { Versions }
 // For each lost update, the positions of its read, the writes that it overwrote, and its write.
 fn lost(script: Str) -> Text {
   reads = Reads(Versions(history_of(script)))
-  find_lost_updates(reads)
+  find_lost_updates(reads, find_updates(reads))
     .map(update => {
       overwritten = overwritten_by(reads, update).map(version => version.write)
       "{update.reading} {overwritten} {update.version.write}"

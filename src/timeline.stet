@@ -1,0 +1,70 @@
+// Draws what two transactions did as two columns, with time running down the page.
+import time
+import unicode
+import extra/ucd/breaks
+
+pub type Side = left | right
+
+// `remark` goes on a line of its own, below `text`. All of the text must be safe to print.
+pub data Event { place: Text, time: Moment, side: Side, text: Text, remark: Text = "" }
+
+// Longer cells are wrapped and not cut, since they may hold the edit that was lost.
+const max_column_width = 40
+
+data Row { place: Text = "", time: Text = "", left: Text = "", right: Text = "" }
+
+fn wrap(text: Str, indent: Str) -> List<Text> {
+  breaks.wrap(text, breaks.WrapOptions {
+    columns: max_column_width,
+    initial_indent: indent,
+    subsequent_indent: indent,
+  })
+}
+
+fn Event.rows(self) -> List<Row> {
+  var cells = wrap(@text, "")
+  if not @remark.is_empty() { cells += wrap("({@remark})", "  ") }
+  var rows = cells.map(cell => match @side {
+    :left => Row { left: cell }
+    :right => Row { right: cell }
+  })
+
+  clock = time.time_of_day(@time)
+  rows[0].place = @place
+  rows[0].time = [Int(clock.hour), clock.minute, clock.second].map(n => n.zero_pad(2)).join(":")
+    + ".{clock.ms.zero_pad(3)}"
+  rows
+}
+
+fn column_width(rows: [Row], cell: fn(Row) -> Text) -> Int {
+  rows.map(row => unicode.display_width(cell(row))).max() else 0
+}
+
+// The events must be in order. The time column is headed by the date, which is given again
+// whenever it changes.
+pub fn draw(left_title: Str, right_title: Str, events: [Event]) -> Text {
+  require not events.is_empty()
+
+  var date = time.date(events[0].time)
+  var rows: List<Row> = [Row { time: "{date}", left: left_title, right: right_title }]
+  for event in events {
+    if time.date(event.time) != date {
+      date = time.date(event.time)
+      rows.push(Row { time: "{date}" })
+    }
+
+    rows += event.rows()
+  }
+
+  place_width = column_width(rows, row => row.place)
+  time_width = column_width(rows, row => row.time)
+  left_width = column_width(rows, row => row.left)
+  var lines = rows.map(row => {
+    margin = "{unicode.pad_end(row.place, place_width)}  {row.time.pad_end(time_width)}"
+    "{margin}  {unicode.pad_end(row.left, left_width)} | {row.right}"
+  })
+
+  left_rule = "-".repeat(place_width + 2 + time_width + 2 + left_width)
+  lines.insert(1, "{left_rule}-+-{"-".repeat(column_width(rows, row => row.right))}")
+  lines.map(line => "  {line.trim_end()}\n").join("")
+}

@@ -1,0 +1,18 @@
+fn event(moment: Str, side: Side, text: Str) -> Event {
+  Event { place: "line 1", time: time.parse(moment) else panic("a valid time"), side, text }
+}
+
+test "columns line up past wide characters, long text and midnight" {
+  events = [
+    event("2027-01-06T23:59:59.5Z", :left, "read 顧客"),
+    event("2027-01-07T00:00:00Z", :right, "write x note={"9".repeat(40)} end"),
+  ]
+  expect draw("A", "B", events).trim_end() == """
+              2027-01-06    A         | B
+      --------------------------------+-----------------------------------------
+      line 1  23:59:59.500  read 顧客 |
+              2027-01-07              |
+      line 1  00:00:00.000            | write x note=999999999999999999999999999
+                                      | 9999999999999 end
+    """
+}
