@@ -2,6 +2,7 @@ import cli
 import io
 import ./grouping
 import ./history { History }
+import ./idle
 import ./log
 import ./reads { Reads }
 import ./report { Report }
@@ -12,10 +13,13 @@ import ./versions { Versions }
 data Options {
   logs: List<cli.FileOrDash>,  // the logs to merge, or standard input if there are none
   autocommit: Bool,            // a statement outside `begin` commits at once
+  idle: IdleLimit = 30s,       // list transactions that were open and idle for this long
   all: Bool,                   // list every transaction, and what each read saw
 }
 
 Options is cli.Cli { logs as "LOG" }
+
+type IdleLimit = Duration where it >= 0s, "can't be negative"
 
 const exit_lost_updates: u8 = 1
 const exit_trouble: u8 = 2
@@ -52,8 +56,18 @@ fn main() -> u8 {
   reads = Reads(Versions(History(grouping.group(statements, mode))))
   updates = find_updates(reads)
   lost_updates = find_lost_updates(reads, updates)
+  long_pauses = idle.find_long_pauses(reads.versions.history.grouping, options.idle)
   log_names: List<Text> = options.logs.map(operand => operand.text())
-  report = Report { reads, updates, lost_updates, log_names, lists_all: options.all }
+  report = Report {
+    reads,
+    updates,
+    lost_updates,
+    long_pauses,
+    idle_limit: options.idle,
+    log_names,
+    lists_all: options.all,
+  }
+
   io.with_stdout(add => report.write(add)) catch e {
     return io.report(exit_trouble, "txlog: the report is incomplete: {e}")
   }

@@ -1,9 +1,11 @@
 // Words the findings for a person to read.
 import io
 import printf
+import time
 import unicode
 import ./grouping { Outcome, Position, Transaction }
 import ./history { History }
+import ./idle { Pause }
 import ./reads { Reads }
 import ./timeline
 import ./updates { Update, overwritten_by }
@@ -12,18 +14,22 @@ pub data Report {
   reads: read Reads,
   updates: [Update],  // In the order of their writes.
   lost_updates: [Update],
+  long_pauses: [Pause],
+  idle_limit: Duration,
   log_names: [Text],
   lists_all: Bool,  // Whether to list every transaction.
 }
 
 pub fn Report.write(self, add: fn([u8]) fails io.Error) {
   add(@summary())
-  add("{@lost_updates.size.with_noun("lost update", "lost updates")}.\n")
+  add(@verdict())
 
   for index, update in @lost_updates {
     add(if index == 0 { heading("Lost updates") } else { "\n" })
     add(@lost_update(update))
   }
+
+  if not @long_pauses.is_empty() { add(heading("Open while idle") + @idle_table()) }
 
   warnings = @warnings()
   if not warnings.is_empty() { add(heading("Warnings") + indented_table(warnings)) }
@@ -94,6 +100,28 @@ fn Report.summary(self) -> Text {
   details = if parts.is_empty() { "" } else { ": " + parts.join(", ") }
   statements = @history().grouping.statements.size.with_noun("statement", "statements")
   "{statements} in {transactions.size.with_noun("transaction", "transactions")}{details}.\n"
+}
+
+fn Report.verdict(self) -> Text {
+  idle_owners = Set.of(@long_pauses.map(pause => @history().grouping.owners[pause.after]))
+  lost = @lost_updates.size.with_noun("lost update", "lost updates")
+  idlers = idle_owners.size.with_noun("transaction", "transactions")
+  "{lost}. {idlers} left open while idle for {time.format_duration(@idle_limit)} or more.\n"
+}
+
+fn Report.idle_table(self) -> Text {
+  titles: List<Text> = ["Idle for", "Transaction", "Outcome", "Until", "After"]
+  rows: List<List<Text>> = @long_pauses.map(pause => {
+    [
+      time.format_duration(pause.length),
+      @owner(pause.after),
+      describe_outcome(@history().transaction_of(pause.after).outcome),
+      if pause.until is some(next) { @place(next) } else { "end of log" },
+      "{@place(pause.after)}: {@statement_text(pause.after)}",
+    ]
+  })
+
+  indented_table([titles] + rows)
 }
 
 // Lists the statements that we had to guess about, and what we guessed.
