@@ -163,3 +163,16 @@ test "lists transactions left open while idle" with scenarios {
     expect run_command("--idle=-1s").exit_code == 2
   })
 }
+
+test "a commit just after the write is a warning, and not a lost update" with scenarios {
+  with_tool(() => {
+    script = "a read x; b read x; a write x; b write x; a commit; b commit"
+    expect run_command("", input: log_text(script)).exit_code == 0
+    expect report_from("Warnings", "", script) == """
+      Warnings
+      ========
+        line 4  T2 (b)  write x: overlaps T1 (a)'s write at line 3, which committed first
+      """
+    expect report_from("Warnings", "", script.replace("a commit", "a rollback")) == ""
+  })
+}

@@ -8,7 +8,7 @@ import ./history { History }
 import ./idle { Pause }
 import ./reads { Reads }
 import ./timeline
-import ./updates { Update, overwritten_by }
+import ./updates { Update, overlapping_write, overwritten_by }
 
 pub data Report {
   reads: read Reads,
@@ -124,7 +124,7 @@ fn Report.idle_table(self) -> Text {
   indented_table([titles] + rows)
 }
 
-// Lists the statements that we had to guess about, and what we guessed.
+// Lists the statements that the log leaves in doubt.
 fn Report.warnings(self) -> List<List<Text>> {
   var warnings = List<(Position, Text)>()
   for position in @history().unknown_savepoints {
@@ -139,8 +139,15 @@ fn Report.warnings(self) -> List<List<Text>> {
     }
   }
 
-  warnings.sorted().map(((position, guess)) => {
-    [@place(position), @owner(position), "{@statement_text(position)}: {guess}"]
+  for update in @updates {
+    other = overlapping_write(@reads, update) else continue
+    overlap =
+      "overlaps {@owner(other.write)}'s write at {@place(other.write)}, which committed first"
+    warnings.push((update.version.write, overlap))
+  }
+
+  warnings.sorted().map(((position, doubt)) => {
+    [@place(position), @owner(position), "{@statement_text(position)}: {doubt}"]
   })
 }
 

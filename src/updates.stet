@@ -145,3 +145,10 @@ pub fn find_lost_updates(reads: Reads, updates: [Update]) -> List<Update> {
 
   updates.filter(update => loses_a_commit(reads, update))
 }
+
+// The latest write that another transaction committed after the update's write, but before its
+// commit. That isn't a lost update. But a log that has statements as they were sent, and not as
+// they finished, shows one this way whenever the write had to wait for a lock.
+pub fn overlapping_write(reads: Reads, update: Update) -> Version? {
+  reads.versions.committed_in(update.row, update.version.write, update.version.commit).last()
+}
