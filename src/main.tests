@@ -62,14 +62,14 @@ test "--all lists each statement under its transaction" with scenarios {
       Transactions
       ============
       T1 (a), committed
-        line 1  2027-01-06T09:00:00.000Z  write x v=1    survived
+        line 1  2027-01-06T09:00:00.000Z  write x v=1  (committed at line 6)
         line 2  2027-01-06T09:00:01.000Z  savepoint s
-        line 4  2027-01-06T09:00:03.000Z  write y        undone at line 5
+        line 4  2027-01-06T09:00:03.000Z  write y  (undone at line 5)
         line 5  2027-01-06T09:00:04.000Z  rollback to s
         line 6  2027-01-06T09:00:05.000Z  commit
 
       T2 (b), still open
-        line 3  2027-01-06T09:00:02.000Z  write z  not committed
+        line 3  2027-01-06T09:00:02.000Z  write z  (not committed)
       """
     expect report_from("Transactions", "", script) == ""
     expect report_from("Transactions", "--all a.log b.log").contains("  b.log:2  ")
@@ -91,7 +91,7 @@ test "--all says what each read saw" with scenarios {
   with_tool(() => {
     script = "a read x; a write x; a read x; a commit; b read x"
     listing = report_from("Transactions", "--all", script)
-    expect listing.lines().filter_map(line => line.cut_text("  saw ").1)
+    expect listing.lines().filter_map(line => line.cut_text("  (saw ").1?.trim_suffix(")"))
       == ["the row from before the log", "its own write at line 2", "T1 (a)'s write at line 2"]
   })
 }

@@ -96,7 +96,9 @@ fn Report.summary(self) -> Text {
 
   counts.push((transactions.count(one => @is_empty(one)), "empty"))
 
-  parts = counts.filter(((count, _)) => count > 0).map(((count, label)) => "{count} {label}")
+  parts = counts
+    .filter(((count, _)) => count > 0)
+    .map(((count, label)) => "{count.with_commas()} {label}")
   details = if parts.is_empty() { "" } else { ": " + parts.join(", ") }
   statements = @history().grouping.statements.size.with_noun("statement", "statements")
   "{statements} in {transactions.size.with_noun("transaction", "transactions")}{details}.\n"
@@ -160,7 +162,7 @@ fn Report.remark(self, position: Position) -> Text {
       :before_log => "saw the row from before the log"
     }
     :write(_) => match @history().fate(position) {
-      :committed(_) => "survived"
+      :committed(at) => "committed at {@place(at)}"
       :undone(by) => "undone at {@place(by)}"
       :pending => "not committed"
     }
@@ -220,7 +222,10 @@ fn Report.lost_update(self, update: Update) -> Text {
 
 fn Report.listing(self, transaction: Transaction) -> Text {
   rows: List<List<Text>> = transaction.positions.map(position => {
-    [@place(position), @time(position), @statement_text(position), @remark(position)]
+    // The remark has no column of its own, or one long note would widen every row.
+    remark = @remark(position)
+    aside = if remark.is_empty() { "" } else { "  ({remark})" }
+    [@place(position), @time(position), @statement_text(position) + aside]
   })
 
   outcome = if @is_empty(transaction) { "empty" } else { describe_outcome(transaction.outcome) }
