@@ -13,13 +13,11 @@ import ./versions { Versions }
 data Options {
   logs: List<cli.FileOrDash>,  // the logs to merge, or standard input if there are none
   autocommit: Bool,            // a statement outside `begin` commits at once
-  idle: IdleLimit = 30s,       // list transactions that were open and idle for this long
+  idle: Duration = 30s,        // list transactions that were open and idle for this long
   all: Bool,                   // list every transaction, and what each read saw
 }
 
 Options is cli.Cli { logs as "LOG" }
-
-type IdleLimit = Duration where it >= 0s, "can't be negative"
 
 const exit_lost_updates: u8 = 1
 const exit_trouble: u8 = 2
