@@ -13,7 +13,11 @@ pub type Outcome = committed | rolled_back | disconnected | open
 
 pub data Transaction { connection: Text, positions: List<Position>, outcome: Outcome }
 
-pub fn Transaction.last_position(self) -> Position { @positions[@positions.size - 1] }
+pub fn Transaction.last_position(self) -> Position {
+  claim @positions.last() == result
+
+  @positions[@positions.size - 1]
+}
 
 // `owners` gives each statement's transaction, as an index into `transactions`.
 pub type Grouping {
@@ -59,6 +63,20 @@ spec fn is_well_formed(transaction: Transaction, statements: [Statement]) -> Boo
     }
 }
 
+// A transaction is left open only if its connection did nothing more. It commits without a `commit`
+// only under autocommit, and never if it was started by `begin`.
+spec fn is_not_cut_short(transaction: Transaction, statements: [Statement], mode: Mode) -> Bool {
+  last = transaction.positions.last() else return false
+  last < statements.size and match transaction.outcome {
+    :open => every later in last + 1..statements.size {
+      statements[later].connection != transaction.connection
+    }
+    :committed => statements[last].action is :commit
+      or (mode is :autocommit and statements[last].action is not :begin)
+    :rolled_back | :disconnected => true
+  }
+}
+
 table outcome_after(action: Action, is_first: Bool, mode: Mode) -> Outcome {
   :commit     | _    | _           => :committed
   :rollback   | _    | _           => :rolled_back
@@ -71,6 +89,9 @@ table outcome_after(action: Action, is_first: Bool, mode: Mode) -> Outcome {
 // Transactions are numbered in the order that they started.
 pub fn group(take statements: List<Statement>, mode: Mode) -> Grouping {
   claim result.statements == old statements
+  claim every transaction in result.transactions {
+    is_not_cut_short(transaction, result.statements, mode)
+  }
 
   var transactions = List<Transaction>(), owners = List<Size>()
   var open_by_connection = Map<Text, Size>()
@@ -78,6 +99,11 @@ pub fn group(take statements: List<Statement>, mode: Mode) -> Grouping {
     invariant owners.size == position
     invariant is_partition(transactions, owners)
     invariant every transaction in transactions { is_well_formed(transaction, statements) }
+    invariant every id, transaction in transactions {
+      is_not_cut_short(transaction, statements[..position], mode)
+        and if transaction.outcome is :open { open_by_connection.get(transaction.connection) == id }
+    }
+
     invariant every connection, id in open_by_connection {
       id < transactions.size
         and transactions[id].connection == connection
