@@ -7,8 +7,8 @@
 - **Which isolation level?** We assume read committed. Under snapshots, a repeated read sees older
   data than we say, and so can hide a lost update.
 - **What if the other commit comes after the write, but before that write's own commit?** An edit
-  is overwritten, but the spec rules out calling it a lost update. It's listed apart, as an
-  overlapping write.
+  is overwritten, but the spec rules out calling it a lost update. If the writer had read the
+  row, it gets a warning, which doesn't change the exit code.
 - **What if the read and the write are in different transactions,** as when a form is loaded and
   saved later? The spec speaks of one transaction's read and write, so that isn't reported.
 - **What if a savepoint isn't known?** We take it to be older than everything that the log shows of
@@ -25,3 +25,19 @@
 5. No lost update is missed: a surviving write that rests on such a stale read is always reported.
 6. A transaction that sat open and idle for the limit or longer is always listed.
 7. A line that can't be understood is never skipped. There's an error that names it, and no report.
+
+## Other rules
+- Any committed write counts as changing its row, even if its note is the same as before.
+- A write with no earlier read of the row in its transaction is never a lost update.
+- A transaction has at most one lost update for each row, at its last surviving write to it.
+- Reading one's own write doesn't make an earlier read fresh, and rolling back to a savepoint doesn't
+  cancel a read, since the application still has what it read.
+- A savepoint's name means the latest one. Rolling back keeps it, releasing drops it, and both drop
+  the later ones. An unknown savepoint drops them all.
+- A commit, rollback or disconnect with nothing open is a transaction of its own, counted as empty.
+- A `begin` inside a transaction gets a warning, and changes nothing.
+- A connection's name means the same connection in every log, and can be reused after a disconnect.
+- Keywords can be in any case. Connections, rows and savepoints are compared exactly.
+- A pause is listed even if its transaction ended later. One that never ends lasts until the last
+  statement of all the logs. Pauses don't change the exit code.
+- Transactions are numbered in the order that they started, and times are shown in UTC.
