@@ -1,7 +1,6 @@
 // Draws what two transactions did as two columns, with time running down the page.
 import time
 import unicode
-import extra/ucd/breaks
 
 pub type Side = left | right
 
@@ -13,12 +12,29 @@ const max_column_width = 40
 
 data Row { place: Text = "", time: Text = "", left: Text = "", right: Text = "" }
 
+// Breaks text at its spaces. A word that's too wide for any line fills the lines that it needs.
 fn wrap(text: Str, indent: Str) -> List<Text> {
-  breaks.wrap(text, breaks.WrapOptions {
-    columns: max_column_width,
-    initial_indent: indent,
-    subsequent_indent: indent,
-  })
+  room = max_column_width - indent.size
+  var lines = List<Text>()
+  for word in text.words() {
+    pieces = if unicode.display_width(word) <= room {
+      [word]
+    } else {
+      unicode.graphemes(word).list()
+    }
+
+    for index, piece in pieces {
+      spaced = if index == 0 { " {piece}" } else { "{piece}" }
+      if edit lines.last() is some(line)
+          and unicode.display_width(line + spaced) <= max_column_width {
+        line += spaced
+      } else {
+        lines.push("{indent}{piece}")
+      }
+    }
+  }
+
+  lines
 }
 
 fn Event.rows(self) -> List<Row> {

@@ -16,3 +16,8 @@ test "columns line up past wide characters, long text and midnight" {
                                       | 9999999999999 end
     """
 }
+
+test "wrapping loses nothing but spaces" (text: Text, copies: u8) {
+  long = text.repeat(copies % 8)
+  expect wrap(long, "  ").join("").words().list().join("") == long.words().list().join("")
+}
