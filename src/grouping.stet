@@ -77,6 +77,26 @@ spec fn is_not_cut_short(transaction: Transaction, statements: [Statement], mode
   }
 }
 
+// Only `begin` holds a transaction open, so any other first statement is also its last.
+spec fn follows_autocommit(transaction: Transaction, statements: [Statement]) -> Bool {
+  first = transaction.positions.first() else return false
+  first < statements.size
+    and if statements[first].action is not :begin {
+      transaction.positions.size == 1 and transaction.outcome is not :open
+    }
+}
+
+// A connection has one transaction at a time, which takes all that it does until that one ends.
+spec fn skips_nothing(transaction: Transaction, statements: [Statement]) -> Bool {
+  first = transaction.positions.first() else return false
+  last = transaction.positions.last() else return false
+  last < statements.size and every between in first..last {
+    if statements[between].connection == transaction.connection {
+      transaction.positions.has(between)
+    }
+  }
+}
+
 table outcome_after(action: Action, is_first: Bool, mode: Mode) -> Outcome {
   :commit     | _    | _           => :committed
   :rollback   | _    | _           => :rolled_back
@@ -93,6 +113,11 @@ pub fn group(take statements: List<Statement>, mode: Mode) -> Grouping {
     is_not_cut_short(transaction, result.statements, mode)
   }
 
+  claim every transaction in result.transactions { skips_nothing(transaction, result.statements) }
+  claim if mode is :autocommit {
+    every transaction in result.transactions { follows_autocommit(transaction, result.statements) }
+  }
+
   var transactions = List<Transaction>(), owners = List<Size>()
   var open_by_connection = Map<Text, Size>()
   for position, statement in statements {
@@ -102,6 +127,11 @@ pub fn group(take statements: List<Statement>, mode: Mode) -> Grouping {
     invariant every id, transaction in transactions {
       is_not_cut_short(transaction, statements[..position], mode)
         and if transaction.outcome is :open { open_by_connection.get(transaction.connection) == id }
+    }
+
+    invariant every transaction in transactions { skips_nothing(transaction, statements) }
+    invariant if mode is :autocommit {
+      every transaction in transactions { follows_autocommit(transaction, statements) }
     }
 
     invariant every connection, id in open_by_connection {

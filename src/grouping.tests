@@ -29,3 +29,9 @@ test "with autocommit, only begin holds a transaction open" {
   expect groups("a write x; a begin; a write x; a rollback; a read x", :autocommit)
     == "[0] committed; [1, 2, 3] rolled_back; [4] committed"
 }
+
+test "with autocommit, no statement outside begin joins the next one" {
+  statement = each("read x", "write x", "savepoint s", "rollback to s", "release s")
+  expect groups("a {statement}; a write y; a rollback", :autocommit)
+    == "[0] committed; [1] committed; [2] rolled_back"
+}
