@@ -9,21 +9,21 @@ pub type History {
   pub readonly unknown_savepoints: List<Position>,
 }
   claim every transaction in @grouping.transactions {
-    honors_rollbacks(@grouping.statements, transaction.positions, @undone_by)
+    is_replayed(@grouping.statements, transaction.positions, @undone_by, @unknown_savepoints)
   }
   claim every write, rollback in @undone_by { could_undo(@grouping, rollback, write) }
 
-// Every write that a rollback reaches past is undone.
-spec fn honors_rollbacks(
+// The transaction's undone writes and unknown savepoints are exactly those that the rules give.
+spec fn is_replayed(
   statements: [Statement],
   positions: [Position],
   undone_by: Map<Position, Position>,
+  unknown_savepoints: [Position],
 ) -> Bool {
-  every write in positions {
-    every rollback in positions {
-      if savepoints.reaches_past(statements, positions, rollback, write) { undone_by.has(write) }
+  savepoints.has_undone_writes(statements, positions, undone_by, positions.size)
+    and every at, position in positions {
+      unknown_savepoints.has(position) == savepoints.names_unknown(statements, positions, at)
     }
-  }
 }
 
 // Only a later rollback to a savepoint, in the same transaction, can undo a write.
@@ -34,20 +34,34 @@ spec fn could_undo(grouping: Grouping, rollback: Position, write: Position) -> B
 }
 
 pub fn History.new(take grouping: Grouping) -> History {
+  claim identical(result.grouping, old grouping)
+
   var undone_by = Map<Position, Position>(), unknown_savepoints = List<Position>()
   for id, transaction in grouping.transactions {
     invariant every done in grouping.transactions[..id] {
-      honors_rollbacks(grouping.statements, done.positions, undone_by)
+      is_replayed(grouping.statements, done.positions, undone_by, unknown_savepoints)
     }
 
-    invariant every write, rollback in undone_by { could_undo(grouping, rollback, write) }
+    invariant every write, rollback in undone_by {
+      could_undo(grouping, rollback, write) and grouping.owners[write] < id
+    }
+
+    invariant every unknown in unknown_savepoints {
+      unknown < grouping.owners.size and grouping.owners[unknown] < id
+    }
 
     replay = savepoints.replay(grouping.statements, transaction.positions)
-    for write, rollback in replay.undone_by { undone_by[write] = rollback }
+    put_all(replay.undone_by, edit undone_by)
     unknown_savepoints.extend(replay.unknown_savepoints)
   }
 
   History { grouping, undone_by, unknown_savepoints }
+}
+
+fn put_all(from: Map<Position, Position>, edit into: Map<Position, Position>) {
+  claim every key: Position { into.get(key) == (from.get(key) else (old into).get(key)) }
+
+  for key, value in from { into[key] = value }
 }
 
 pub fn History.statement(self, position: Position) -> read Statement {
@@ -74,6 +88,11 @@ pub fn History.fate(self, write: Position) -> Fate {
   require write < @grouping.statements.size
   claim (result is :committed(_)) == @survives(write)
   claim if result is :committed(commit) { commit == @transaction_of(write).last_position() }
+  claim (result is :pending)
+    == (@transaction_of(write).outcome is :open and not @undone_by.has(write))
+  claim if result is :undone(by) {
+    by == (@undone_by.get(write) else @transaction_of(write).last_position())
+  }
 
   if @undone_by.get(write) is some(rollback) { return :undone(rollback) }
   transaction = @transaction_of(write)
@@ -102,4 +121,51 @@ pub proof fn rolled_back_writes_never_survive(history: History, write: Position,
   ) {
     not history.survives(write)
   }
+}
+
+// Nor does a savepoint protect a write once it's released, as in
+// `savepoint s; write x; savepoint s; release s; rollback to s`. The write is at index `at`.
+pub proof fn released_savepoints_protect_nothing(
+  history: History,
+  write: Position,
+  at: Size,
+  name: Text,
+) {
+  require write < history.grouping.statements.size
+
+  spec positions = history.transaction_of(write).positions
+
+  require at + 3 < positions.size and positions[at] == write
+  require history.statement(write).action is :write(_)
+  require history.statement(positions[at + 1]).action == :savepoint(name)
+  require history.statement(positions[at + 2]).action == :release(name)
+  require history.statement(positions[at + 3]).action == :rollback_to(name)
+
+  claim not history.survives(write)
+
+  prove savepoints.undoes(history.grouping.statements, positions, at + 3, write)
+}
+
+// The opposite harm, which would hide a lost update: a committed write is thrown away by a rollback
+// to a savepoint that was set after it.
+pub proof fn writes_before_a_savepoint_are_kept(
+  history: History,
+  write: Position,
+  set: Position,
+  rollback: Position,
+  name: Text,
+) {
+  require write < set < rollback < history.grouping.statements.size
+  require history.grouping.owners[set] == history.grouping.owners[write]
+  require history.statement(set).action == :savepoint(name)
+  require history.statement(rollback).action == :rollback_to(name)
+
+  // Nothing in between could have dropped the savepoint.
+  require every between in history.transaction_of(write).positions {
+    if set < between < rollback {
+      history.statement(between).action is not :release(_) | :rollback_to(_)
+    }
+  }
+
+  claim history.undone_by.get(write) != rollback
 }
