@@ -23,6 +23,9 @@ pub data Statement {
   note: Text = "",  // What follows the row of a read or a write. It's only shown, never compared.
 }
 
+// Its exact time, in nanoseconds since 1970.
+pub spec fn Statement.nanos(self) -> Int { @time.to_parts().0 * 1_000_000_000 + @time.to_parts().1 }
+
 pub table Problem | message: LogLine {
   not_utf8        | "the line isn't UTF-8"
   too_short       | "expected a time, a connection and a statement"
@@ -77,8 +80,12 @@ fn parse_action(text: Str) -> (Action, Str) {
   }
 }
 
-// Returns none for a blank line or a comment.
+spec fn is_blank_or_comment(line: [u8]) -> Bool { line.trim().first() is none | some('#') }
+
 fn parse_line(line: [u8], place: Place) -> Statement? {
+  claim if succeeds { (result is none) == is_blank_or_comment(line) }
+  claim if succeeds and result is some(statement) { statement.place == place }
+
   text = (line.utf8() else fail Problem.not_utf8).trim()
   if text.is_empty() or text.starts_with("#") { return none }
 
@@ -95,10 +102,44 @@ pub type Collector {
   statements: List<Statement> = [],
   latest_by_connection: Map<Text, time.Timestamp> = Map(),
 }
+  // Each connection's statements are in time order, and `latest_by_connection` has its last time.
+  claim every i, later in @statements {
+    every j in 0..i {
+      if @statements[j].connection == later.connection { @statements[j].nanos() <= later.nanos() }
+    }
+  }
+  claim every statement in @statements {
+    @latest_by_connection.get(statement.connection) is some(latest) and statement.time <= latest
+  }
+  claim every connection, latest in @latest_by_connection {
+    any statement in @statements {
+      statement.connection == connection and statement.time == latest
+    }
+  }
 
-pub fn Collector.new() -> Collector { Collector {} }
+pub fn Collector.new() -> Collector {
+  claim result.statements.is_empty()
+
+  Collector {}
+}
 
 pub fn Collector.add_line(edit self, line: [u8], place: Place) {
+  // A line adds one statement, unless it's blank or a comment, or there's an error that names it.
+  claim if succeeds and not is_blank_or_comment(line) {
+    parse_line(line, place) returns some(added) and @statements == old @statements + [added]
+  } else {
+    @statements == old @statements
+  }
+
+  claim if fails bad { bad.place == place }
+
+  // A statement is refused only if its connection's time goes back.
+  claim if parse_line(line, place) returns some(added) {
+    fails == any earlier in old @statements {
+      earlier.connection == added.connection and earlier.nanos() > added.nanos()
+    }
+  }
+
   parsed = parse_line(line, place) catch problem { fail BadLine { place, problem } }
   statement = take parsed else return
 
@@ -109,8 +150,24 @@ pub fn Collector.add_line(edit self, line: [u8], place: Place) {
   @statements.push(statement)
 }
 
-// Statements with the same time stay in the order that they were read.
 pub fn Collector.into_statements(take self) -> List<Statement> {
+  // Each statement is there once, in time order, with ties in the order that they were read.
+  claim is_permutation(result, old @statements)
+  claim every i in 0..result.size {
+    every j in 0..i { result[j].nanos() <= result[i].nanos() }
+  }
+
+  claim keeps_ties(result, old @statements, (a, b) => a.nanos() < b.nanos())
+
+  // The harm: merging never reorders what one connection did.
+  claim every i in 0..result.size {
+    every j in 0..i {
+      if result[j].connection == result[i].connection {
+        appears_before(old @statements, result[j], result[i])
+      }
+    }
+  }
+
   var statements = take @statements
   statements.sort_by(statement => statement.time.to_parts())
   statements
