@@ -40,4 +40,5 @@
 - Keywords can be in any case. Connections, rows and savepoints are compared exactly.
 - A pause is listed even if its transaction ended later. One that never ends lasts until the last
   statement of all the logs. Pauses don't change the exit code.
+- A pause is compared with the limit to the nanosecond, and shown rounded down to the microsecond.
 - Transactions are numbered in the order that they started, and times are shown in UTC.

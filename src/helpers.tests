@@ -19,10 +19,14 @@ pub fn log_text(script: Str) -> Text {
   text
 }
 
-pub fn statements_of(script: Str) -> List<log.Statement> {
+pub fn statements_of(script: Str) -> List<log.Statement> { merge([log_text(script)]) }
+
+pub fn merge(logs: [Text]) -> List<log.Statement> {
   var collector = log.Collector.new()
-  for index, line in log_text(script).lines() {
-    collector.add_line(line, log.Place { file: 0, line: index + 1 })
+  for file, text in logs {
+    for index, line in text.lines() {
+      collector.add_line(line, log.Place { file, line: index + 1 })
+    }
   }
 
   collector.into_statements()

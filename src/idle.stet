@@ -1,5 +1,6 @@
 // Finds the transactions that sat open while their connection did nothing.
 import ./grouping { Grouping, Position }
+import ./log { Statement }
 
 // A pause in an open transaction, from one statement to its next. `until` is none if the log ends
 // first.
@@ -14,7 +15,15 @@ fn pause_after(grouping: Grouping, id: Size, index: Size) -> Pause? {
   if until is none and transaction.outcome is not :open { return none }
 
   end = grouping.statements[until else grouping.statements.size - 1]
-  Pause { after, until, length: end.time.moment() - grouping.statements[after].time.moment() }
+  Pause { after, until, length: time_between(grouping.statements[after], end) }
+}
+
+// A Duration counts microseconds. Rounding each time to those first could push a pause over the
+// limit, so only the difference is rounded.
+fn time_between(start: Statement, end: Statement) -> Duration {
+  (start_seconds, start_nanos) = start.time.to_parts()
+  (end_seconds, end_nanos) = end.time.to_parts()
+  (end_seconds - start_seconds) * 1s + (end_nanos - start_nanos).floor_div(1000) * 1us
 }
 
 // Returns the pauses that lasted `limit` or longer, longest first.

@@ -1,4 +1,4 @@
-import ./helpers { history_of }
+import ./helpers { history_of, merge }
 
 fn pauses(script: Str, limit: Duration) -> List<Pause> {
   find_long_pauses(history_of(script).grouping, limit)
@@ -22,4 +22,20 @@ test "a connection with nothing open isn't idle" {
 
 test "a transaction that's long but busy isn't idle" {
   expect pauses("a read x; wait 20; a read x; wait 20; a read x; wait 20; a commit", 30s) == []
+}
+
+// The listed length of a pause between two times, which are given as seconds past a minute.
+fn listed_length(from: Str, to: Str, limit: Duration) -> Duration? {
+  text = "2027-01-06T09:00:{from}Z a read x\n2027-01-06T09:00:{to}Z a commit"
+  find_long_pauses(grouping.group(merge([text]), :implicit_begin), limit).first()?.length
+}
+
+test "a pause is compared with the limit to the nanosecond" {
+  expect listed_length("00.9", "30.1", 30s) is none
+  expect listed_length("00.1", "00.6", 500ms) == 500ms
+  expect listed_length("00.1", "00.6", 500001us) is none
+  expect listed_length("00.000000999", "30.000000999", 30s) == 30s
+  expect listed_length("00.000000999", "30.000000998", 30s) is none
+  expect listed_length("00.000000999", "30.000001", 30s) == 30s
+  expect listed_length("00.5", "00.5", 0s) == 0s
 }
