@@ -28,6 +28,7 @@ pub type Grouping {
   claim @owners.size == @statements.size
   claim is_partition(@transactions, @owners)
   claim every transaction in @transactions { is_well_formed(transaction, @statements) }
+  claim every transaction in @transactions { skips_nothing(transaction, @statements) }
 
 // Every statement is in its owner, and in no other transaction.
 spec fn is_partition(transactions: [Transaction], owners: [Size]) -> Bool {
@@ -63,37 +64,30 @@ spec fn is_well_formed(transaction: Transaction, statements: [Statement]) -> Boo
     }
 }
 
-// A transaction is left open only if its connection did nothing more. It commits without a `commit`
-// only under autocommit, and never if it was started by `begin`.
-spec fn is_not_cut_short(transaction: Transaction, statements: [Statement], mode: Mode) -> Bool {
-  last = transaction.positions.last() else return false
-  last < statements.size and match transaction.outcome {
-    :open => every later in last + 1..statements.size {
-      statements[later].connection != transaction.connection
-    }
-    :committed => statements[last].action is :commit
-      or (mode is :autocommit and statements[last].action is not :begin)
-    :rolled_back | :disconnected => true
-  }
-}
-
-// Only `begin` holds a transaction open, so any other first statement is also its last.
-spec fn follows_autocommit(transaction: Transaction, statements: [Statement]) -> Bool {
-  first = transaction.positions.first() else return false
-  first < statements.size
-    and if statements[first].action is not :begin {
-      transaction.positions.size == 1 and transaction.outcome is not :open
-    }
-}
-
-// A connection has one transaction at a time, which takes all that it does until that one ends.
+// A connection has one transaction at a time, which takes all that it does until that one ends. So
+// a transaction is left open only if its connection did nothing more.
 spec fn skips_nothing(transaction: Transaction, statements: [Statement]) -> Bool {
   first = transaction.positions.first() else return false
   last = transaction.positions.last() else return false
-  last < statements.size and every between in first..last {
-    if statements[between].connection == transaction.connection {
-      transaction.positions.has(between)
+  every later in first..statements.size {
+    is_open = later < last or transaction.outcome is :open
+    if is_open and statements[later].connection == transaction.connection {
+      transaction.positions.has(later)
     }
+  }
+}
+
+// Under autocommit, a statement outside `begin` is a whole transaction. Nothing else commits
+// without a `commit`.
+spec fn follows_mode(transaction: Transaction, statements: [Statement], mode: Mode) -> Bool {
+  first = transaction.positions.first() else return false
+  last = transaction.positions.last() else return false
+  if max(first, last) >= statements.size { return false }
+
+  if mode is :autocommit and statements[first].action is not :begin {
+    transaction.positions.size == 1 and transaction.outcome is not :open
+  } else {
+    (transaction.outcome is :committed) == (statements[last].action is :commit)
   }
 }
 
@@ -110,12 +104,7 @@ table outcome_after(action: Action, is_first: Bool, mode: Mode) -> Outcome {
 pub fn group(take statements: List<Statement>, mode: Mode) -> Grouping {
   claim result.statements == old statements
   claim every transaction in result.transactions {
-    is_not_cut_short(transaction, result.statements, mode)
-  }
-
-  claim every transaction in result.transactions { skips_nothing(transaction, result.statements) }
-  claim if mode is :autocommit {
-    every transaction in result.transactions { follows_autocommit(transaction, result.statements) }
+    follows_mode(transaction, result.statements, mode)
   }
 
   var transactions = List<Transaction>(), owners = List<Size>()
@@ -124,14 +113,13 @@ pub fn group(take statements: List<Statement>, mode: Mode) -> Grouping {
     invariant owners.size == position
     invariant is_partition(transactions, owners)
     invariant every transaction in transactions { is_well_formed(transaction, statements) }
-    invariant every id, transaction in transactions {
-      is_not_cut_short(transaction, statements[..position], mode)
-        and if transaction.outcome is :open { open_by_connection.get(transaction.connection) == id }
+    invariant every transaction in transactions {
+      skips_nothing(transaction, statements[..position])
     }
 
-    invariant every transaction in transactions { skips_nothing(transaction, statements) }
-    invariant if mode is :autocommit {
-      every transaction in transactions { follows_autocommit(transaction, statements) }
+    invariant every transaction in transactions { follows_mode(transaction, statements, mode) }
+    invariant every id, transaction in transactions {
+      if transaction.outcome is :open { open_by_connection.get(transaction.connection) == id }
     }
 
     invariant every connection, id in open_by_connection {
