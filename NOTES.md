@@ -30,6 +30,7 @@
 - Any committed write counts as changing its row, even if its note is the same as before.
 - A write with no earlier read of the row in its transaction is never a lost update.
 - A transaction has at most one lost update for each row, at its last surviving write to it.
+- It also has at most one overlap warning there, which names the last write to be committed.
 - Reading one's own write doesn't make an earlier read fresh, and rolling back to a savepoint doesn't
   cancel a read, since the application still has what it read.
 - A savepoint's name means the latest one. Rolling back keeps it, releasing drops it, and both drop

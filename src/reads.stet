@@ -40,6 +40,8 @@ spec fn has_latest_own_writes(history: History, seen: Map<Position, Position>, e
 }
 
 pub fn Reads.new(take versions: Versions) -> Reads {
+  claim identical(result.versions, old versions)
+
   own_write_seen = find_own_writes_seen(versions.history)
   Reads { versions, own_write_seen }
 }

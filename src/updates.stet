@@ -2,7 +2,7 @@
 import ./grouping { Position }
 import ./history { History }
 import ./reads { Reads, is_read_and_write, stands_at }
-import ./versions { Version, is_version }
+import ./versions { Version, is_no_newer, is_oldest_first, is_version }
 
 // A transaction read a row, and then committed a write to it. `version` is its last such write.
 pub data Update { row: Text, reading: Position, version: Version }
@@ -30,6 +30,13 @@ pub spec fn is_update(history: History, update: Update) -> Bool {
         other.write <= update.version.write
       }
     }
+}
+
+// No write is there twice, and the report can look one up by a binary search.
+pub spec fn is_in_write_order(updates: [Update]) -> Bool {
+  every i in 0..updates.size {
+    every j in 0..i { updates[j].version.write < updates[i].version.write }
+  }
 }
 
 // Takes each write to the read that it rests on, if it has one.
@@ -71,8 +78,8 @@ fn find_bases(reads: Reads) -> Map<Position, Position> {
   bases
 }
 
-// Returns the updates in the order of their writes.
 pub fn find_updates(reads: Reads) -> List<Update> {
+  claim is_in_write_order(result)
   claim every update: Update {
     result.has(update) == is_update(reads.versions.history, update)
   }
@@ -81,6 +88,7 @@ pub fn find_updates(reads: Reads) -> List<Update> {
   bases = find_bases(reads)
   var updates = List<Update>()
   for write, statement in history.grouping.statements {
+    invariant is_in_write_order(updates)
     invariant every update: Update {
       updates.has(update) == (update.version.write < write and is_update(history, update))
     }
@@ -100,6 +108,7 @@ pub fn find_updates(reads: Reads) -> List<Update> {
 // The writes that were committed between the update's read and its write, oldest first.
 pub fn overwritten_by(reads: Reads, update: Update) -> [Version] {
   require update.reading < update.version.write
+  claim is_oldest_first(result)
   claim every other: Version {
     result.has(other)
       == (is_version(reads.versions.history, update.row, other)
@@ -111,7 +120,7 @@ pub fn overwritten_by(reads: Reads, update: Update) -> [Version] {
 
 // Whether `other` is another transaction's surviving write to the row, and was committed between
 // the update's read and its write.
-spec fn is_lost_to(history: History, other: Version, update: Update) -> Bool {
+pub spec fn is_lost_to(history: History, other: Version, update: Update) -> Bool {
   is_version(history, update.row, other)
     and history.grouping.owners[other.write] != history.grouping.owners[update.version.write]
     and update.reading < other.commit < update.version.write
@@ -143,12 +152,61 @@ pub fn find_lost_updates(reads: Reads, updates: [Update]) -> List<Update> {
     if is_update(history, update) and is_lost_to(history, other, update) { result.has(update) }
   }
 
+  claim if is_in_write_order(updates) { is_in_write_order(result) }
+
   updates.filter(update => loses_a_commit(reads, update))
+}
+
+// The harm: a surviving write rests on a stale read, and nobody is told. It needn't be its
+// transaction's last write to the row, though that's the one that's reported.
+pub proof fn stale_writes_are_reported(reads: Reads, stale: Update, other: Version) {
+  spec history = reads.versions.history
+
+  require is_version(history, stale.row, stale.version)
+  require rests_on(history, stale.version.write, stale.reading)
+  require is_lost_to(history, other, stale)
+
+  claim if find_updates(reads) returns updates {
+    any lost in find_lost_updates(reads, updates) {
+      lost.row == stale.row and lost.reading == stale.reading and is_lost_to(history, other, lost)
+    }
+  }
+
+  if reads.versions.latest_before(stale.row, stale.version.commit + 1) is some(version) {
+    last = Update { ..stale, version }
+    prove every later: Position {
+      if stale.version.write < later and is_read_and_write(history, later, version.write) {
+        stands_at(history, stale.version.write, later)
+      }
+    }
+
+    prove is_update(history, last)
+    prove is_lost_to(history, other, last)
+  }
+}
+
+// Whether `other` is another transaction's surviving write to the row, and was committed between
+// the update's write and its commit.
+spec fn overlaps(history: History, other: Version, update: Update) -> Bool {
+  is_version(history, update.row, other)
+    and history.grouping.owners[other.write] != history.grouping.owners[update.version.write]
+    and update.version.write < other.commit < update.version.commit
 }
 
 // The latest write that another transaction committed after the update's write, but before its
 // commit. That isn't a lost update. But a log that has statements as they were sent, and not as
 // they finished, shows one this way whenever the write had to wait for a lock.
 pub fn overlapping_write(reads: Reads, update: Update) -> Version? {
+  spec history = reads.versions.history
+  claim if is_update(history, update) and result is some(latest) {
+    overlaps(history, latest, update)
+  }
+
+  claim every other: Version {
+    if is_update(history, update) and overlaps(history, other, update) {
+      result is some(latest) and is_no_newer(other, latest)
+    }
+  }
+
   reads.versions.committed_in(update.row, update.version.write, update.version.commit).last()
 }

@@ -17,7 +17,7 @@ pub spec fn is_no_newer(a: Version, b: Version) -> Bool {
   a.commit < b.commit or (a.commit == b.commit and a.write <= b.write)
 }
 
-spec fn is_oldest_first(versions: [Version]) -> Bool {
+pub spec fn is_oldest_first(versions: [Version]) -> Bool {
   every i in 0..versions.size {
     every j in 0..i { is_no_newer(versions[j], versions[i]) }
   }
@@ -31,6 +31,8 @@ pub type Versions { pub readonly history: History, by_row: Map<Text, List<Versio
   claim every _, versions in @by_row { is_oldest_first(versions) }
 
 pub fn Versions.new(take history: History) -> Versions {
+  claim identical(result.history, old history)
+
   var by_row = Map<Text, List<Version>>()
   for write, statement in history.grouping.statements {
     invariant every row: Text, version: Version {
