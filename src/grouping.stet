@@ -79,7 +79,7 @@ spec fn skips_nothing(transaction: Transaction, statements: [Statement]) -> Bool
 
 // Under autocommit, a statement outside `begin` is a whole transaction. Nothing else commits
 // without a `commit`.
-spec fn follows_mode(transaction: Transaction, statements: [Statement], mode: Mode) -> Bool {
+pub spec fn follows_mode(transaction: Transaction, statements: [Statement], mode: Mode) -> Bool {
   first = transaction.positions.first() else return false
   last = transaction.positions.last() else return false
   if max(first, last) >= statements.size { return false }

@@ -2,11 +2,9 @@ import cli
 import io
 import ./grouping
 import ./history { History }
-import ./idle
 import ./log
 import ./reads { Reads }
 import ./report { Report }
-import ./updates { find_lost_updates, find_updates }
 import ./versions { Versions }
 
 // Rebuilds transactions from statement logs, and finds lost updates.
@@ -25,6 +23,8 @@ const exit_trouble: u8 = 2
 data Unreadable { message: LogLine }
 
 fn read_log(path: Path?, name: LogLine, file: Int, edit collector: log.Collector) {
+  claim if succeeds { log.Collector.add_line never failed }
+
   var line_number = 0
   io.reader_or_stdin(path).each_line(line => {
     line_number += 1
@@ -45,6 +45,28 @@ fn read_logs(logs: [cli.FileOrDash]) -> List<log.Statement> {
 }
 
 fn main() -> u8 {
+  // There's a report only if every log was read. It's of those statements, with the options given.
+  claim before Report.write(_, _) { read_log never failed }
+  claim before Report.write(report, _) {
+    grouped = report.reads.versions.history.grouping
+    last read_logs returned merged
+      and grouped.statements == merged
+      and last cli.read<Options> returned asked
+      and report.idle_limit == asked.idle
+      and every transaction in grouped.transactions {
+        wanted: grouping.Mode = if asked.autocommit { :autocommit } else { :implicit_begin }
+        grouping.follows_mode(transaction, merged, wanted)
+      }
+  }
+
+  // Once the report is out, the exit code says whether it has a lost update.
+  claim every Report.new(_, _, _, _) returned report {
+    result
+      == if io.with_stdout failed _ { 2 } else if report.lost_updates.is_empty() { 0 } else { 1 }
+  }
+
+  claim if read_logs failed _ { result == 2 }
+
   options = cli.read<Options>("txlog") catch e { return cli.report(e) }
   statements = read_logs(options.logs) catch e {
     return io.report(exit_trouble, "txlog: {e.message}")
@@ -52,23 +74,11 @@ fn main() -> u8 {
 
   mode: grouping.Mode = if options.autocommit { :autocommit } else { :implicit_begin }
   reads = Reads(Versions(History(grouping.group(statements, mode))))
-  updates = find_updates(reads)
-  lost_updates = find_lost_updates(reads, updates)
-  long_pauses = idle.find_long_pauses(reads.versions.history.grouping, options.idle)
   log_names: List<Text> = options.logs.map(operand => operand.text())
-  report = Report {
-    reads,
-    updates,
-    lost_updates,
-    long_pauses,
-    idle_limit: options.idle,
-    log_names,
-    lists_all: options.all,
-  }
-
+  report = Report(reads, options.idle, log_names, options.all)
   io.with_stdout(add => report.write(add)) catch e {
     return io.report(exit_trouble, "txlog: the report is incomplete: {e}")
   }
 
-  if lost_updates.is_empty() { 0 } else { exit_lost_updates }
+  if report.lost_updates.is_empty() { 0 } else { exit_lost_updates }
 }

@@ -5,19 +5,50 @@ import time
 import unicode
 import ./grouping { Outcome, Position, Transaction }
 import ./history { History }
-import ./idle { Pause }
+import ./idle { Pause, find_long_pauses, is_long_pause }
 import ./reads { Reads }
 import ./timeline
-import ./updates { Update, overlapping_write, overwritten_by }
+import ./updates {
+  Update, find_lost_updates, find_updates, is_in_write_order, is_lost_to, is_update,
+  overlapping_write, overwritten_by, rests_on,
+}
+import ./versions { Version }
 
-pub data Report {
-  reads: read Reads,
-  updates: [Update],  // In the order of their writes.
-  lost_updates: [Update],
-  long_pauses: [Pause],
-  idle_limit: Duration,
-  log_names: [Text],
+pub type Report {
+  pub readonly reads: Reads,
+  updates: List<Update>,
+  pub readonly lost_updates: List<Update>,
+  long_pauses: List<Pause>,
+  pub readonly idle_limit: Duration,
+  log_names: List<Text>,
   lists_all: Bool,  // Whether to list every transaction.
+}
+  // It has all that there is to find in its log, and nothing else.
+  claim every update: Update {
+    @updates.has(update) == is_update(@reads.versions.history, update)
+  }
+  claim every update: Update {
+    @lost_updates.has(update)
+      == (@updates.has(update)
+        and any other: Version { is_lost_to(@reads.versions.history, other, update) })
+  }
+  claim every pause: Pause {
+    @long_pauses.has(pause) == is_long_pause(@reads.versions.history.grouping, @idle_limit, pause)
+  }
+  claim is_in_write_order(@updates) and is_in_write_order(@lost_updates)
+
+pub fn Report.new(
+  take reads: Reads,
+  idle_limit: Duration,
+  take log_names: List<Text>,
+  lists_all: Bool,
+) -> Report {
+  claim identical(result.reads, old reads) and result.idle_limit == idle_limit
+
+  updates = find_updates(reads)
+  lost_updates = find_lost_updates(reads, updates)
+  long_pauses = find_long_pauses(reads.versions.history.grouping, idle_limit)
+  Report { reads, updates, lost_updates, long_pauses, idle_limit, log_names, lists_all }
 }
 
 pub fn Report.write(self, add: fn([u8]) fails io.Error) {
@@ -171,6 +202,8 @@ fn Report.remark(self, position: Position) -> Text {
 }
 
 fn Report.event(self, side: timeline.Side, position: Position, remark: Str = "") -> timeline.Event {
+  claim result.side == side
+
   timeline.Event {
     place: @place(position),
     time: @history().statement(position).time.moment(),
@@ -182,16 +215,42 @@ fn Report.event(self, side: timeline.Side, position: Position, remark: Str = "")
 
 // The update that ended with this write, unless the write wasn't based on a read.
 fn Report.update_of(self, write: Position) -> read Update? {
+  claim if result is some(update) { @updates.has(update) and update.version.write == write }
+  claim every update in @updates {
+    if update.version.write == write { result is some(same) and same == update }
+  }
+
   found = try @updates.get(@updates.partition_point(update => update.version.write < write))
   if found.version.write == write { found } else { none }
 }
 
-// Draws the update on the left, and the last write that it overwrote on the right. Any earlier
-// ones are listed below.
-fn Report.lost_update(self, update: Update) -> Text {
-  overwritten = overwritten_by(@reads, update)
+// The statements of an update and of a write that it overwrote, by position.
+fn Report.events(self, update: Update, theirs: Version) -> Map<Position, timeline.Event> {
+  spec history = @reads.versions.history
+  proved require is_update(history, update) and is_lost_to(history, theirs, update)
+
+  // These are all there: each side's write, its commit, and the read of an update.
+  claim result.has(update.reading)
+  claim result.has(update.version.write) and result.has(update.version.commit)
+  claim result.has(theirs.write) and result.has(theirs.commit)
+  claim every other in @updates {
+    if other.version == theirs { result.has(other.reading) }
+  }
+
+  // Each is in its own transaction's column.
+  claim every position, event in result {
+    write = if event.side is :left { update.version.write } else { theirs.write }
+    history.grouping.owners.get(position) == history.grouping.owners[write]
+  }
+
   ours = update.version
-  theirs = overwritten.last() else panic("a lost update overwrote something")
+
+  // Settling who owns each statement first keeps the proof about columns quick.
+  spec owners = history.grouping.owners
+  prove owners.get(ours.commit) == owners[ours.write]
+    and owners.get(update.reading) == owners[ours.write]
+  prove owners.get(theirs.commit) == owners[theirs.write]
+  prove every other in @updates { owners.get(other.reading) == owners[other.version.write] }
 
   var events = Map<Position, timeline.Event>()
   events[update.reading] = @event(:left, update.reading, @remark(update.reading))
@@ -205,6 +264,18 @@ fn Report.lost_update(self, update: Update) -> Text {
   events[theirs.write] = @event(:right, theirs.write, "overwritten")
   events[ours.write] = @event(:left, ours.write, "without seeing {@place(theirs.write)}")
   events[ours.commit] = @event(:left, ours.commit)
+  events
+}
+
+// Draws the update on the left, and the last write that it overwrote on the right. Any earlier
+// ones are listed below.
+fn Report.lost_update(self, update: Update) -> Text {
+  proved require @lost_updates.has(update)
+
+  overwritten = overwritten_by(@reads, update)
+  ours = update.version
+  theirs = overwritten.last() else panic("a lost update overwrote something")
+  events = @events(update, theirs)
   in_order = events.keys().sorted().map(position => events[position])
 
   var text = "{printable(update.row)}: {@owner(ours.write)} overwrote {@owner(theirs.write)}\n\n"
