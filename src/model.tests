@@ -1,7 +1,10 @@
 // Runs a log through a toy database, and compares what happened there with what we work out from
 // the log. The toy copies its state at each savepoint, and shares nothing with the real analysis.
 import random
-import ./helpers { history_of }
+import time
+import ./grouping { group }
+import ./helpers { merge }
+import ./history { History }
 import ./idle { find_long_pauses }
 import ./reads { Reads }
 import ./updates { find_lost_updates, find_updates, overwritten_by }
@@ -23,7 +26,16 @@ type Op =
   | rollback
   | disconnect
 
-data Step { client: Client, op: Op }
+// How long after the step before. These add up to pauses on both sides of the idle limit.
+table Wait        | nanos: Int {
+  no_time         | 0
+  nanosecond      | 1
+  half_second     | 500_000_000
+  nearly_a_second | 999_999_999
+  second          | 1_000_000_000
+}
+
+data Step { client: Client, op: Op, wait: Wait }
 
 fn Step.line(self) -> Text {
   statement = match @op {
@@ -41,6 +53,51 @@ fn Step.line(self) -> Text {
   "{@client.name} {statement}"
 }
 
+// Which logs the steps go to. A client's rotated logs each have half of the run.
+table Layout | log_count: Size {
+  single     | 1
+  by_client  | 3
+  rotated    | 6
+}
+
+data Run { steps: List<Step>, layout: Layout, autocommit: Bool }
+
+// Where a step was logged, and how long after the run began.
+data Entry { file: Int, line: Int, nanos: Int }
+
+fn Entry.timestamp(self) -> time.Timestamp {
+  time.Timestamp.from_nanos(1_799_226_000_000_000_000 + @nanos)  // From 2027-01-06T09:00:00Z.
+}
+
+// The steps are already in their true order, so nothing here sorts.
+fn Run.entries(self) -> List<Entry> {
+  var entries = List<Entry>()
+  for at, step in @steps {
+    file = match @layout {
+      :single => 0
+      :by_client => Int(step.client)
+      :rotated => 2 * Int(step.client) + 2 * at / @steps.size
+    }
+
+    // A tie means that the earlier log was first, so a step that goes back to one can't tie.
+    previous = entries.last() else Entry { file: 0, line: 0, nanos: 0 }
+    wait = max(step.wait.nanos, if file < previous.file { 1 } else { 0 })
+    line = entries.count(entry => entry.file == file) + 1
+    entries.push(Entry { file, line, nanos: previous.nanos + wait })
+  }
+
+  entries
+}
+
+fn Run.logs(self) -> List<Text> {
+  var logs: List<Text> = List.filled(@layout.log_count, "")
+  for at, entry in @entries() {
+    logs[entry.file].add("{entry.timestamp()} {@steps[at].line()}\n")
+  }
+
+  logs
+}
+
 // `unseen` is the committed writes to the row that the writer's last look at it didn't include.
 data Write { at: Int, row: Row, unseen: List<Int> }
 
@@ -52,19 +109,21 @@ data Session {
   known: Map<Row, List<Int>> = Map(),  // Each row's committed writes, when it was last read.
 }
 
-// Writes and reads are known by their step's index, and steps are a second apart.
+// Writes and reads are known by their step's index.
 data Observations {
+  places: List<(Int, Int)> = [],  // Each step's log and line.
   owners: List<Int> = [],
   survivors: Set<Int> = Set(),
   seen: Map<Int, Int?> = Map(),
   lost: Map<Int, List<Int>> = Map(),
-  long_pauses: Map<Int, Int> = Map(),
+  long_pauses: Map<Int, Duration> = Map(),
 }
 
-const idle_seconds = 3
+const idle_limit = 1.5s
 
 data Database {
   autocommit: Bool,
+  entries: List<Entry>,
   started: Int = 0,
   sessions: Map<Client, Session> = Map(),
   committed: List<Write> = [],
@@ -85,13 +144,15 @@ fn Database.commit(edit self, session: Session) {
 }
 
 fn Database.note_pause(edit self, from: Int, to: Int) {
-  if to - from >= idle_seconds { @observed.long_pauses[from] = to - from }
+  nanos = @entries[to].nanos - @entries[from].nanos
+  if nanos >= idle_limit.micros() * 1000 { @observed.long_pauses[from] = nanos / 1000 * 1us }
 }
 
 fn Database.run(edit self, at: Int, step: Step) {
   is_new = not @sessions.has(step.client)
   var session = @sessions.swap_remove(step.client) else Session { id: @started, last_active: at }
   if is_new { @started += 1 }
+  @observed.places.push((@entries[at].file, @entries[at].line))
   @observed.owners.push(session.id)
   @note_pause(session.last_active, at)
   session.last_active = at
@@ -128,22 +189,26 @@ fn Database.run(edit self, at: Int, step: Step) {
   @sessions[step.client] = session
 }
 
-fn observe(steps: [Step], autocommit: Bool) -> Observations {
-  var database = Database { autocommit }
-  for at, step in steps { database.run(at, step) }
+fn play(run: Run) -> Database {
+  var database = Database { autocommit: run.autocommit, entries: run.entries() }
+  for at, step in run.steps { database.run(at, step) }
   for session in database.sessions.values() {
-    database.note_pause(session.last_active, steps.size - 1)
+    database.note_pause(session.last_active, run.steps.size - 1)
   }
 
-  database.observed
+  database
 }
 
-fn deduce(steps: [Step], autocommit: Bool) -> Observations {
-  script = steps.map(step => step.line()).join(";")
-  history = history_of(script, if autocommit { :autocommit } else { :implicit_begin })
+fn deduce(run: Run) -> Observations {
+  history =
+    History(group(merge(run.logs()), if run.autocommit { :autocommit } else { :implicit_begin }))
   reads = Reads(Versions(history))
-  var deduced = Observations { owners: history.grouping.owners.map(owner => Int(owner)) }
-  for at, step in steps {
+  var deduced = Observations {
+    places: history.grouping.statements.map(logged => (logged.place.file, logged.place.line)),
+    owners: history.grouping.owners.map(owner => Int(owner)),
+  }
+
+  for at, step in run.steps {
     if step.op is :write(_) and history.fate(at) is :committed(_) { deduced.survivors.add(at) }
     if step.op is :read(row) {
       deduced.seen[at] = match reads.source(at, row.name) {
@@ -159,15 +224,15 @@ fn deduce(steps: [Step], autocommit: Bool) -> Observations {
       overwritten_by(reads, update).map(other => Int(other.write))
   }
 
-  for pause in find_long_pauses(history.grouping, idle_seconds * 1s) {
-    deduced.long_pauses[pause.after] = pause.length / 1s
+  for pause in find_long_pauses(history.grouping, idle_limit) {
+    deduced.long_pauses[pause.after] = pause.length
   }
 
   deduced
 }
 
-test "agrees with the toy database on any steps" (steps: List<Step>, autocommit: Bool) {
-  expect deduce(steps, autocommit) == observe(steps, autocommit)
+test "agrees with the toy database on any steps" (run: Run) {
+  expect deduce(run) == play(run).observed
 }
 
 // Short, even mixes seldom lose an update, so these logs are longer and mostly reads and writes.
@@ -189,7 +254,7 @@ fn busy_steps(seed: Int) -> List<Step> {
       else => :disconnect
     }
 
-    steps.push(Step { client, op })
+    steps.push(Step { client, op, wait: Wait.all[rng.below(Wait.all.size)] })
   }
 
   steps
@@ -197,11 +262,12 @@ fn busy_steps(seed: Int) -> List<Step> {
 
 test "agrees with the toy database on busy logs" {
   autocommit = each(false, true)
+  layout = each(Layout.all)
   var lost_updates = 0
   for seed in 0..300 {
-    steps = busy_steps(seed)
-    observed = observe(steps, autocommit)
-    expect deduce(steps, autocommit) == observed
+    run = Run { steps: busy_steps(seed), layout, autocommit }
+    observed = play(run).observed
+    expect deduce(run) == observed
     lost_updates += observed.lost.size
   }
 
