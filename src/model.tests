@@ -7,7 +7,7 @@ import ./helpers { merge }
 import ./history { History }
 import ./idle { find_long_pauses }
 import ./reads { Reads }
-import ./updates { find_lost_updates, find_updates, overwritten_by }
+import ./updates { find_lost_updates, find_updates, overlapping_write, overwritten_by }
 import ./versions { Versions }
 
 // There are few of each, so that steps often meet.
@@ -99,7 +99,8 @@ fn Run.logs(self) -> List<Text> {
 }
 
 // `unseen` is the committed writes to the row that the writer's last look at it didn't include.
-data Write { at: Int, row: Row, unseen: List<Int> }
+// `basis` is that look, and `replaces` is the row's latest committed write when this one was made.
+data Write { at: Int, row: Row, unseen: List<Int>, basis: Int?, replaces: Int? }
 
 data Session {
   id: Int,
@@ -107,15 +108,19 @@ data Session {
   writes: List<Write> = [],
   savepoints: List<(Name, List<Write>)> = [],
   known: Map<Row, List<Int>> = Map(),  // Each row's committed writes, when it was last read.
+  last_looks: Map<Row, Int> = Map(),
 }
 
 // Writes and reads are known by their step's index.
 data Observations {
   places: List<(Int, Int)> = [],  // Each step's log and line.
   owners: List<Int> = [],
-  survivors: Set<Int> = Set(),
+  committed_at: Map<Int, Int> = Map(),
+  undone_at: Map<Int, Int> = Map(),
+  unknown_savepoints: Set<Int> = Set(),
   seen: Map<Int, Int?> = Map(),
   lost: Map<Int, List<Int>> = Map(),
+  overlaps: Map<Int, Int> = Map(),
   long_pauses: Map<Int, Duration> = Map(),
 }
 
@@ -135,12 +140,26 @@ fn Database.writes_to(self, row: Row) -> List<Int> {
 }
 
 fn Database.commit(edit self, session: Session) {
-  @committed.extend(session.writes)
-  @observed.survivors.extend(session.writes.map(write => write.at))
   for row in Row.all {
     last = session.writes.last_where(write => write.row == row) else continue
     if not last.unseen.is_empty() { @observed.lost[last.at] = last.unseen }
+    if last.basis is not none
+        and @writes_to(row).last() is some(latest)
+        and last.replaces != latest {
+      @observed.overlaps[last.at] = latest
+    }
   }
+
+  @committed.extend(session.writes)
+  for write in session.writes { @observed.committed_at[write.at] = session.last_active }
+}
+
+fn Database.restore(edit self, edit session: Session, take kept: List<Write>) {
+  for write in session.writes {
+    if not kept.has(write) { @observed.undone_at[write.at] = session.last_active }
+  }
+
+  session.writes = kept
 }
 
 fn Database.note_pause(edit self, from: Int, to: Int) {
@@ -157,6 +176,11 @@ fn Database.run(edit self, at: Int, step: Step) {
   @note_pause(session.last_active, at)
   session.last_active = at
 
+  if step.op is :rollback_to(name) | :release(name)
+      and session.savepoints.all(set => set.0 != name) {
+    @observed.unknown_savepoints.add(at)
+  }
+
   match step.op {
     :begin => {}
     :read(row) => if session.writes.last_where(write => write.row == row) is some(own) {
@@ -164,11 +188,13 @@ fn Database.run(edit self, at: Int, step: Step) {
     } else {
       @observed.seen[at] = @writes_to(row).last()
       session.known[row] = @writes_to(row)
+      session.last_looks[row] = at
     }
     :write(row) => {
       unseen = @writes_to(row)
         .filter(other => session.known.get(row) is some(known) and not known.has(other))
-      session.writes.push(Write { at, row, unseen })
+      basis = session.last_looks.get(row)
+      session.writes.push(Write { at, row, unseen, basis, replaces: @writes_to(row).last() })
     }
     :savepoint(name) => session.savepoints.push((name, session.writes))
     :rollback_to(name) => {
@@ -176,13 +202,14 @@ fn Database.run(edit self, at: Int, step: Step) {
         _ = session.savepoints.pop()
       }
 
-      session.writes = if session.savepoints.last() is some(top) { top.1 } else { [] }
+      kept: List<Write> = if session.savepoints.last() is some(top) { top.1 } else { [] }
+      @restore(edit session, kept)
     }
     :release(name) => while session.savepoints.pop() is some(top) {
       if top.0 == name { break }
     }
     :commit => return @commit(session)
-    :rollback | :disconnect => return
+    :rollback | :disconnect => return @restore(edit session, [])
   }
 
   if @autocommit and is_new and step.op is not :begin { return @commit(session) }
@@ -206,10 +233,18 @@ fn deduce(run: Run) -> Observations {
   var deduced = Observations {
     places: history.grouping.statements.map(logged => (logged.place.file, logged.place.line)),
     owners: history.grouping.owners.map(owner => Int(owner)),
+    unknown_savepoints: Set.of(history.unknown_savepoints.map(position => Int(position))),
   }
 
   for at, step in run.steps {
-    if step.op is :write(_) and history.fate(at) is :committed(_) { deduced.survivors.add(at) }
+    if step.op is :write(_) {
+      match history.fate(at) {
+        :committed(commit) => deduced.committed_at[at] = commit
+        :undone(by) => deduced.undone_at[at] = by
+        :pending => {}
+      }
+    }
+
     if step.op is :read(row) {
       deduced.seen[at] = match reads.source(at, row.name) {
         :own(write) => some(Int(write))
@@ -219,7 +254,13 @@ fn deduce(run: Run) -> Observations {
     }
   }
 
-  for update in find_lost_updates(reads, find_updates(reads)) {
+  updates = find_updates(reads)
+  for update in updates {
+    other = overlapping_write(reads, update) else continue
+    deduced.overlaps[update.version.write] = other.write
+  }
+
+  for update in find_lost_updates(reads, updates) {
     deduced.lost[update.version.write] =
       overwritten_by(reads, update).map(other => Int(other.write))
   }
@@ -272,4 +313,24 @@ test "agrees with the toy database on busy logs" {
   }
 
   expect lost_updates >= 30  // Otherwise the comparison would show little.
+}
+
+// Random logs seldom nest savepoints deeply, so this tries every order of a few statements.
+test "agrees with the toy database on every short use of savepoints" {
+  ops: List<Op> = [
+    :write(:x),
+    :savepoint(:s),
+    :savepoint(:t),
+    :release(:s),
+    :release(:t),
+    :rollback_to(:s),
+    :rollback_to(:t),
+  ]
+  for number in 0..ops.size.pow(5) {
+    chosen = List.filled_by(5, digit => ops[number / ops.size.pow(digit) % ops.size])
+    steps =
+      (chosen + [:rollback_to(:s), :commit]).map(op => Step { client: :a, op, wait: :no_time })
+    run = Run { steps, layout: :single, autocommit: false }
+    expect deduce(run) == play(run).observed
+  }
 }
