@@ -1,6 +1,8 @@
 // These tests run the real main on a simulated machine.
-import server/scenarios { CommandResult, run_command }
+import server/scenarios { CommandResult, run_command, write_file }
+import ./expected { Expected, log_name }
 import ./helpers { log_text }
+import ./model { Layout, Run, busy_steps, idle_limit }
 
 fn with_tool(scene: fn()) {
   files: [(Str, [u8])] = [
@@ -174,5 +176,54 @@ test "a commit just after the write is a warning, and not a lost update" with sc
         line 4  T2 (b)  write x: overlaps T1 (a)'s write at line 3, which committed first
       """
     expect report_from("Warnings", "", script.replace("a commit", "a rollback")) == ""
+  })
+}
+
+// The report's lines, without padding, rules or blank lines.
+fn without_layout(output: Str) -> List<Text> {
+  output.lines()
+    .map(line => line.words().list().join(" "))
+    .filter(line => not line.bytes.all(byte => byte is '=' | '-' | '+'))
+}
+
+// Runs the tool on the toy database's logs, checks all that it prints, and returns that.
+fn checked_report(run: Run, lists_all: Bool) -> Text {
+  var arguments = "--idle {idle_limit}"
+  if run.autocommit { arguments += " --autocommit" }
+  if lists_all { arguments += " --all" }
+  for file, text in run.logs() {
+    write_file(log_name(file), text)
+    arguments += " {log_name(file)}"
+  }
+
+  outcome = run_command(arguments)
+  wanted = Expected(run)
+  expect without_layout(outcome.stdout) == wanted.lines(lists_all)
+  expect outcome.exit_code == wanted.exit_code() and outcome.stderr == ""
+  outcome.stdout
+}
+
+test "prints what the toy database did, for any steps" (run: Run, lists_all: Bool) with scenarios {
+  with_tool(() => { _ = checked_report(run, lists_all) })
+}
+
+test "prints what the toy database did, for busy logs" with scenarios {
+  autocommit = each(false, true)
+  with_tool(() => {
+    var printed = ""
+    for seed in 0..150 {
+      run = Run { steps: busy_steps(seed), layout: Layout.all[seed % 3], autocommit }
+      printed += checked_report(run, lists_all: seed % 2 == 0)
+    }
+
+    // Otherwise the comparison would show little.
+    for phrase in [
+      "\n0 lost updates", "overwrote", "never seen", "overlaps", "no such savepoint",
+      "already open", "end of log",
+    ] {
+      expect printed.count(phrase) >= 5
+    }
+
+    expect printed.contains("\n2 lost updates")
   })
 }

@@ -11,11 +11,11 @@ import ./updates { find_lost_updates, find_updates, overlapping_write, overwritt
 import ./versions { Versions }
 
 // There are few of each, so that steps often meet.
-type Client = a | b | c
-type Row = x | y
-type Name = s | t
+pub type Client = a | b | c
+pub type Row = x | y
+pub type Name = s | t
 
-type Op =
+pub type Op =
   | begin
   | read(Row)
   | write(Row)
@@ -27,7 +27,7 @@ type Op =
   | disconnect
 
 // How long after the step before. These add up to pauses on both sides of the idle limit.
-table Wait        | nanos: Int {
+pub table Wait    | nanos: Int {
   no_time         | 0
   nanosecond      | 1
   half_second     | 500_000_000
@@ -35,10 +35,10 @@ table Wait        | nanos: Int {
   second          | 1_000_000_000
 }
 
-data Step { client: Client, op: Op, wait: Wait }
+pub data Step { client: Client, op: Op, wait: Wait }
 
-fn Step.line(self) -> Text {
-  statement = match @op {
+pub fn Step.statement(self) -> Text {
+  match @op {
     :begin => "begin"
     :read(row) => "read {row.name}"
     :write(row) => "write {row.name}"
@@ -49,23 +49,21 @@ fn Step.line(self) -> Text {
     :rollback => "rollback"
     :disconnect => "disconnect"
   }
-
-  "{@client.name} {statement}"
 }
 
 // Which logs the steps go to. A client's rotated logs each have half of the run.
-table Layout | log_count: Size {
-  single     | 1
-  by_client  | 3
-  rotated    | 6
+pub table Layout | log_count: Size {
+  single         | 1
+  by_client      | 3
+  rotated        | 6
 }
 
-data Run { steps: List<Step>, layout: Layout, autocommit: Bool }
+pub data Run { steps: List<Step>, layout: Layout, autocommit: Bool }
 
 // Where a step was logged, and how long after the run began.
-data Entry { file: Int, line: Int, nanos: Int }
+pub data Entry { file: Int, line: Int, nanos: Int }
 
-fn Entry.timestamp(self) -> time.Timestamp {
+pub fn Entry.timestamp(self) -> time.Timestamp {
   time.Timestamp.from_nanos(1_799_226_000_000_000_000 + @nanos)  // From 2027-01-06T09:00:00Z.
 }
 
@@ -89,10 +87,11 @@ fn Run.entries(self) -> List<Entry> {
   entries
 }
 
-fn Run.logs(self) -> List<Text> {
+pub fn Run.logs(self) -> List<Text> {
   var logs: List<Text> = List.filled(@layout.log_count, "")
   for at, entry in @entries() {
-    logs[entry.file].add("{entry.timestamp()} {@steps[at].line()}\n")
+    step = @steps[at]
+    logs[entry.file].add("{entry.timestamp()} {step.client.name} {step.statement()}\n")
   }
 
   logs
@@ -100,9 +99,9 @@ fn Run.logs(self) -> List<Text> {
 
 // `unseen` is the committed writes to the row that the writer's last look at it didn't include.
 // `basis` is that look, and `replaces` is the row's latest committed write when this one was made.
-data Write { at: Int, row: Row, unseen: List<Int>, basis: Int?, replaces: Int? }
+pub data Write { at: Int, row: Row, unseen: List<Int>, basis: Int?, replaces: Int? }
 
-data Session {
+pub data Session {
   id: Int,
   last_active: Int,
   writes: List<Write> = [],
@@ -112,7 +111,7 @@ data Session {
 }
 
 // Writes and reads are known by their step's index.
-data Observations {
+pub data Observations {
   places: List<(Int, Int)> = [],  // Each step's log and line.
   owners: List<Int> = [],
   committed_at: Map<Int, Int> = Map(),
@@ -124,9 +123,9 @@ data Observations {
   long_pauses: Map<Int, Duration> = Map(),
 }
 
-const idle_limit = 1.5s
+pub const idle_limit = 1.5s
 
-data Database {
+pub data Database {
   autocommit: Bool,
   entries: List<Entry>,
   started: Int = 0,
@@ -216,7 +215,7 @@ fn Database.run(edit self, at: Int, step: Step) {
   @sessions[step.client] = session
 }
 
-fn play(run: Run) -> Database {
+pub fn play(run: Run) -> Database {
   var database = Database { autocommit: run.autocommit, entries: run.entries() }
   for at, step in run.steps { database.run(at, step) }
   for session in database.sessions.values() {
@@ -277,7 +276,7 @@ test "agrees with the toy database on any steps" (run: Run) {
 }
 
 // Short, even mixes seldom lose an update, so these logs are longer and mostly reads and writes.
-fn busy_steps(seed: Int) -> List<Step> {
+pub fn busy_steps(seed: Int) -> List<Step> {
   var rng = random.new(seed), steps = List<Step>()
   for _ in 0..120 {
     client = Client.all[rng.below(3)]

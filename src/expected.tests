@@ -1,0 +1,176 @@
+// Words what happened in the toy database as the report should, without using the real code. It
+// leaves out padding, rules and blank lines. A timeline's columns are still either side of a bar.
+import time
+import ./model { Database, Run, Write, idle_limit, play }
+
+pub type Expected { run: Run, database: Database }
+
+pub fn Expected.new(run: Run) -> Expected { Expected { run, database: play(run) } }
+
+pub fn log_name(file: Int) -> Text { "{file}.log" }
+
+pub fn Expected.exit_code(self) -> Int {
+  if @database.observed.lost.is_empty() { 0 } else { 1 }
+}
+
+pub fn Expected.lines(self, lists_all: Bool) -> List<Text> {
+  lost = @database.observed.lost.keys().sorted()
+  @summary()
+    + section("Lost updates", lost.flat_map(at => @lost_update(at)))
+    + section("Open while idle", @pauses())
+    + section("Warnings", @warnings())
+    + section(
+      "Transactions",
+      if lists_all { @transactions().flat_map(steps => @listing(steps)) } else { [] },
+    )
+}
+
+fn section(title: Text, lines: List<Text>) -> List<Text> {
+  if lines.is_empty() { [] } else { [title] + lines }
+}
+
+// Each transaction's steps.
+fn Expected.transactions(self) -> List<List<Int>> {
+  var transactions = List.filled(@database.started, List<Int>())
+  for at, owner in @database.observed.owners { transactions[owner].push(at) }
+  transactions
+}
+
+fn Expected.outcome(self, steps: [Int]) -> Str {
+  last = @run.steps[steps[steps.size - 1]]
+  if @database.sessions.get(last.client)?.id == @database.observed.owners[steps[0]] {
+    return "still open"
+  }
+
+  match last.op {
+    :commit | :rollback | :disconnect if steps.size == 1 => "empty"
+    :rollback => "rolled back"
+    :disconnect => "ended by a disconnect"
+    else => "committed"
+  }
+}
+
+fn Expected.place(self, at: Int) -> Text {
+  entry = @database.entries[at]
+  if @run.layout is :single { "line {entry.line}" } else { "{log_name(entry.file)}:{entry.line}" }
+}
+
+fn Expected.time(self, at: Int) -> Text { @database.entries[at].timestamp().format_fixed(3) }
+
+fn Expected.owner(self, at: Int) -> Text {
+  "T{@database.observed.owners[at] + 1} ({@run.steps[at].client.name})"
+}
+
+fn Expected.statement(self, at: Int) -> Text { @run.steps[at].statement() }
+
+fn Expected.remark(self, at: Int) -> Text {
+  observed = @database.observed
+  if observed.committed_at.get(at) is some(commit) { return "(committed at {@place(commit)})" }
+  if observed.undone_at.get(at) is some(by) { return "(undone at {@place(by)})" }
+  if @run.steps[at].op is :write(_) { return "(not committed)" }
+  if @run.steps[at].op is not :read(_) { return "" }
+
+  write = observed.seen[at] else return "(saw the row from before the log)"
+  whose: Text = if observed.owners[write] == observed.owners[at] {
+    "its own"
+  } else {
+    "{@owner(write)}'s"
+  }
+
+  "(saw {whose} write at {@place(write)})"
+}
+
+fn Expected.summary(self) -> List<Text> {
+  observed = @database.observed
+  outcomes = @transactions().map(steps => "{@outcome(steps)}")
+  counts = ["committed", "rolled back", "ended by a disconnect", "still open", "empty"]
+    .filter(label => outcomes.has(label))
+    .map(label => "{outcomes.count(outcome => outcome == label).with_commas()} {label}")
+  details = if counts.is_empty() { "" } else { ": " + counts.join(", ") }
+  statements = @run.steps.size.with_noun("statement", "statements")
+  lost = observed.lost.size.with_noun("lost update", "lost updates")
+  idlers = @transactions().count(steps => steps.any(at => observed.long_pauses.has(at)))
+  idle = idlers.with_noun("transaction", "transactions")
+  [
+    "{statements} in {outcomes.size.with_noun("transaction", "transactions")}{details}.",
+    "{lost}. {idle} left open while idle for {idle_limit} or more.",
+  ]
+}
+
+fn Expected.committed_write(self, at: Int) -> read Write {
+  @database.committed.first_where(write => write.at == at) else panic("it was committed")
+}
+
+// What a write's column shows of this step: nothing, or its statement and any remark.
+fn Expected.cells(self, write: Write, remark: Text, at: Int) -> List<Text> {
+  if write.basis == at { return [@statement(at), @remark(at)] }
+  if write.at == at { return [@statement(at), remark] }
+  if @database.observed.committed_at[write.at] == at { [@statement(at)] } else { [] }
+}
+
+fn Expected.lost_update(self, write: Int) -> List<Text> {
+  ours = @committed_write(write)
+  earlier = ours.unseen[..ours.unseen.size - 1]
+  theirs = @committed_write(ours.unseen[earlier.size])
+  var lines: List<Text> = [
+    "{ours.row.name}: {@owner(ours.at)} overwrote {@owner(theirs.at)}",
+    "2027-01-06 {@owner(ours.at)} | {@owner(theirs.at)}",
+  ]
+  for at in 0..@run.steps.size {
+    margins = ["{@place(at)} {@time(at)[11..23]} ", ""]
+    left = @cells(ours, "(without seeing {@place(theirs.at)})", at)
+    for index, cell in left { lines.push("{margins[index]}{cell} |") }
+    for index, cell in @cells(theirs, "(overwritten)", at) {
+      lines.push("{margins[index]}| {cell}")
+    }
+  }
+
+  lines + section(
+    "These writes were also committed after the read, and never seen:",
+    earlier.map(at => "{@place(at)} {@owner(at)} {@statement(at)}"),
+  )
+}
+
+fn Expected.pauses(self) -> List<Text> {
+  pauses = @database.observed.long_pauses
+  transactions = @transactions()
+  rows = pauses.keys().sorted_by(at => (-pauses[at], at)).map(at => {
+    steps = transactions[@database.observed.owners[at]]
+    until = steps.first_where(next => next > at).map(next => @place(next)) else "end of log"
+    length = time.format_duration(pauses[at])
+    "{length} {@owner(at)} {@outcome(steps)} {until} {@place(at)}: {@statement(at)}"
+  })
+
+  section("Idle for Transaction Outcome Until After", rows)
+}
+
+fn Expected.warnings(self) -> List<Text> {
+  observed = @database.observed
+  var lines = List<Text>()
+  for at, step in @run.steps {
+    start = "{@place(at)} {@owner(at)} {@statement(at)}:"
+    if step.op is :begin and observed.owners[..at].has(observed.owners[at]) {
+      lines.push("{start} a transaction was already open, and it carries on")
+    }
+
+    if observed.unknown_savepoints.has(at) {
+      lines.push("{start} no such savepoint, so it's taken to be older than the log")
+    }
+
+    if observed.overlaps.get(at) is some(other) {
+      lines.push(
+        "{start} overlaps {@owner(other)}'s write at {@place(other)}, which committed first"
+      )
+    }
+  }
+
+  lines
+}
+
+fn Expected.listing(self, steps: [Int]) -> List<Text> {
+  rows: List<Text> = steps.map(at => {
+    copy "{@place(at)} {@time(at)} {@statement(at)} {@remark(at)}".trim_end()
+  })
+
+  section("{@owner(steps[0])}, {@outcome(steps)}", rows)
+}
