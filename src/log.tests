@@ -38,6 +38,15 @@ test "reads each action as it's spelled" {
   expect action_of(action.text()) == action
 }
 
+test "names and notes are kept exactly" (suffix: Text, remark: Text) {
+  name = "Aa" + suffix.words().list().join("")
+  action: Action =
+    each(:read(name), :write(name), :savepoint(name), :rollback_to(name), :release(name))
+  note = if action is :read(_) | :write(_) { remark.trim() } else { "" }
+  statement = collect(["2027-01-06T09:00:00Z {name} {action.text()} {note}"])[0]
+  expect statement.connection == name and statement.action == action and statement.note == note
+}
+
 test "accepts SQL's longer forms" {
   expect action_of("ROLLBACK TO SAVEPOINT s") == :rollback_to("s")
   expect action_of("Release Savepoint s") == :release("s")

@@ -37,6 +37,15 @@ test "a log that can't be read gives an error and no report" with scenarios {
   })
 }
 
+test "rotated logs that are named newest first are refused" with scenarios {
+  with_tool(() => {
+    expect run_command("- a.log", input: "2027-01-06T09:00:09Z a read x") == CommandResult {
+      exit_code: 2,
+      stderr: "txlog: a.log:1: this is earlier than the connection's previous statement\n",
+    }
+  })
+}
+
 test "counts the transactions by how they ended" with scenarios {
   with_tool(() => {
     input = log_text(
