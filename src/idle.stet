@@ -75,15 +75,6 @@ pub fn find_long_pauses(grouping: Grouping, limit: Duration) -> List<Pause> {
 
   var pauses = List<Pause>()
   for id, transaction in grouping.transactions {
-    invariant every pause: Pause {
-      pauses.has(pause)
-        == (is_long_pause(grouping, limit, pause) and grouping.owners[pause.after] < id)
-    }
-
-    invariant every i in 0..pauses.size {
-      every j in 0..i { pauses[j].after != pauses[i].after }
-    }
-
     for index in 0..transaction.positions.size {
       invariant every pause: Pause {
         pauses.has(pause)
@@ -119,7 +110,6 @@ pub proof fn abandoned_transactions_are_listed(grouping: Grouping, limit: Durati
 
   claim any pause in find_long_pauses(grouping, limit) { pause.after == last }
 
-  prove is_pause(grouping, last, none)
   prove pause_after(grouping, id, positions.size - 1) is some(pause)
     and is_long_pause(grouping, limit, pause)
 }

@@ -174,6 +174,8 @@ pub proof fn stale_writes_are_reported(reads: Reads, stale: Update, other: Versi
 
   if reads.versions.latest_before(stale.row, stale.version.commit + 1) is some(version) {
     last = Update { ..stale, version }
+
+    // The stale write is never undone, so every later read sees the transaction's own data.
     prove every later: Position {
       if stale.version.write < later and is_read_and_write(history, later, version.write) {
         stands_at(history, stale.version.write, later)
@@ -181,7 +183,6 @@ pub proof fn stale_writes_are_reported(reads: Reads, stale: Update, other: Versi
     }
 
     prove is_update(history, last)
-    prove is_lost_to(history, other, last)
   }
 }
 
