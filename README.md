@@ -67,21 +67,35 @@ latest commit (read committed). If the other commit comes only after the write, 
 an overlap instead. NOTES.md has the finer points.
 
 ## How it's checked
-Proved, for any list of statements:
-- Every statement is in exactly one transaction, on its own connection. A transaction stops at its
-  commit, rollback or disconnect, and is left open only if its connection did nothing more.
-- A write doesn't survive if its transaction rolls back, disconnects or stays open, or later rolls
-  back to a savepoint whose name wasn't set since the write.
-- Given which writes were undone, a read saw its transaction's latest standing write to the row, or
-  else the latest committed one.
-- Given the same, an update is found to be lost exactly when another transaction committed a
-  surviving write to the row between the update's last read of committed data and its last
-  surviving write.
+Proved, for any run that doesn't crash or run out of memory:
+- **Reading.** Each line that isn't blank or a comment gives one statement, or else an error. After
+  an error there's no report, and the exit code is 2. Passing each log's lines in, numbering them,
+  and what a line's words mean are only tested.
+- **Merging.** Each statement is kept once, in time order, with ties in the order of the input. One
+  connection's statements are never reordered.
+- **Transactions.** Every statement is in exactly one, on its own connection. A transaction has all
+  that its connection did, up to its commit, rollback or disconnect. Under `--autocommit`, a statement
+  outside `begin` is a whole transaction. Nothing else commits without a `commit`.
+- **Rollbacks.** A write survives exactly when its transaction committed, and no rollback to a
+  savepoint undid it. Such a rollback undoes just the writes since its savepoint, by the rules in
+  NOTES.md for reused, released and unknown names.
+- **Reads.** A read saw its transaction's latest standing write to the row, or else the latest
+  committed one.
+- **Lost updates.** An update is found to be lost, once, exactly when another transaction committed a
+  surviving write to the row between the update's last read of committed data and its last surviving
+  write. All the writes that it missed are found, and so is the latest one that overlaps an update.
+- **Idle transactions.** Each pause in an open transaction is found, once, exactly when it lasted for
+  `--idle` or longer.
+- **The exit code.** After a report, it's 1 if an update was lost and 0 if none was, unless the report
+  couldn't be written, when it's 2.
+- **Timelines.** The statements chosen for one include the stale read, both writes and both commits,
+  and each is given its own transaction's column.
 
-Tested against a toy database, on generated logs: all of that, and also the rest of the savepoint
-rules (that earlier writes are kept, and names that are used twice), where `--autocommit` ends a
-transaction, and idle pauses. Parsing, merging, warnings and the report's text are only tested by
-examples.
+The proofs stop where the findings become text. That each one is printed, with the right words, counts
+and warnings, is only tested. The tests run generated logs through a toy database, and compare every
+line of the report and the exit code with what happened there. Those logs come in several files, and
+have ties and times to the nanosecond. Padding, wrapping, escaping, dates and error messages have
+smaller tests of their own.
 
 The whole log is held in memory: 3 million lines took 2 seconds and 800 MB. Each lost update lists
 every write that it missed, so the report can outgrow the log if many transactions race for one row.
