@@ -43,6 +43,17 @@ test "reading one's own write doesn't" {
   expect lost("{start}; a rollback to s; a read x; a write x; a commit") == ""
 }
 
+test "a first read can go stale even if it saw the transaction's own write" {
+  rest = "b write x; b commit; a write x; a commit"
+  expect lost("a savepoint s; a write x; a read x; a rollback to s; {rest}") == "2 [4] 6"
+  expect lost("a write x; a read x; {rest}") == "1 [2] 4"
+  expect lost("a write x; a read x; b write x; b commit; a read x; a write x; a commit")
+    == "1 [2] 5"
+
+  // Here the commit isn't between a read and a write.
+  expect lost("a write x; b write x; b commit; a read x; a write x; a commit") == ""
+}
+
 test "a rollback to a savepoint doesn't make the application forget a read" {
   expect lost("a savepoint s; a read x; a rollback to s; b write x; b commit; a write x; a commit")
     == "1 [3] 5"
