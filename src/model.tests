@@ -182,12 +182,15 @@ fn Database.run(edit self, at: Int, step: Step) {
 
   match step.op {
     :begin => {}
-    :read(row) => if session.writes.last_where(write => write.row == row) is some(own) {
-      @observed.seen[at] = own.at
-    } else {
-      @observed.seen[at] = @writes_to(row).last()
-      session.known[row] = @writes_to(row)
-      session.last_looks[row] = at
+    :read(row) => {
+      own = session.writes.last_where(write => write.row == row)?.at
+      @observed.seen[at] = own else @writes_to(row).last()
+
+      // The session's own write hides whatever has been committed since it last looked.
+      if own is none or not session.known.has(row) {
+        session.known[row] = @writes_to(row)
+        session.last_looks[row] = at
+      }
     }
     :write(row) => {
       unseen = @writes_to(row)

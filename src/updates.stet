@@ -168,7 +168,10 @@ pub proof fn stale_writes_are_reported(reads: Reads, stale: Update, other: Versi
 
   claim if find_updates(reads) returns updates {
     any lost in find_lost_updates(reads, updates) {
-      lost.row == stale.row and lost.reading == stale.reading and is_lost_to(history, other, lost)
+      lost.row == stale.row
+        and lost.reading == stale.reading
+        and lost.version.commit == stale.version.commit
+        and is_lost_to(history, other, lost)
     }
   }
 
@@ -183,6 +186,37 @@ pub proof fn stale_writes_are_reported(reads: Reads, stale: Update, other: Versi
     }
 
     prove is_update(history, last)
+  }
+}
+
+// The same harm in the log's own terms, whichever read the write is taken to rest on. A transaction
+// read a row, another committed to it, and the first then wrote it without having seen that commit.
+pub proof fn unseen_commits_are_reported(
+  reads: Reads,
+  row: Text,
+  reading: Position,
+  theirs: Version,
+  ours: Version,
+) {
+  spec history = reads.versions.history
+
+  require is_version(history, row, theirs) and is_version(history, row, ours)
+  require is_read_and_write(history, reading, ours.write)
+  require reading < theirs.commit < ours.write
+  require every later: Position {
+    if theirs.commit < later < ours.write and is_read_and_write(history, later, ours.write) {
+      any own: Position { stands_at(history, own, later) }
+    }
+  }
+
+  claim if find_updates(reads) returns updates {
+    any lost in find_lost_updates(reads, updates) {
+      lost.row == row and lost.version.commit == ours.commit and is_lost_to(history, theirs, lost)
+    }
+  }
+
+  if find_bases(reads).get(ours.write) is some(basis) {
+    stale_writes_are_reported(reads, Update { row, reading: basis, version: ours }, theirs)
   }
 }
 
