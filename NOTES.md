@@ -31,8 +31,8 @@
 - A write with no earlier read of the row in its transaction is never a lost update.
 - A transaction has at most one lost update for each row, at its last surviving write to it.
 - It also has at most one overlap warning there, which names the last write to be committed.
-- Reading one's own write doesn't make an earlier read fresh, and rolling back to a savepoint doesn't
-  cancel a read, since the application still has what it read.
+- Reading one's own write counts as reading the row, but doesn't make an earlier read fresh.
+- Rolling back to a savepoint doesn't cancel a read, since the application still has what it read.
 - A savepoint's name means the latest one. Rolling back keeps it, releasing drops it, and both drop
   the later ones. An unknown savepoint drops them all.
 - A commit, rollback or disconnect with nothing open is a transaction of its own, counted as empty.

@@ -82,8 +82,9 @@ Proved, for any run that doesn't crash or run out of memory:
 - **Reads.** A read saw its transaction's latest standing write to the row, or else the latest
   committed one.
 - **Lost updates.** An update is found to be lost, once, exactly when another transaction committed a
-  surviving write to the row between the update's last read of committed data and its last surviving
-  write. All the writes that it missed are found, and so is the latest one that overlaps an update.
+  surviving write to the row between the update's read and its last surviving write. Reading the row
+  again saves it, unless that only shows the transaction its own write. All the writes that it missed
+  are found, and so is the latest one that overlaps an update.
 - **Idle transactions.** Each pause in an open transaction is found, once, exactly when it lasted for
   `--idle` or longer.
 - **The exit code.** After a report, it's 1 if an update was lost and 0 if none was, unless the report

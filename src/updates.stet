@@ -7,12 +7,19 @@ import ./versions { Version, is_no_newer, is_oldest_first, is_version }
 // A transaction read a row, and then committed a write to it. `version` is its last such write.
 pub data Update { row: Text, reading: Position, version: Version }
 
-// A read of a write's row, earlier in its transaction, that saw committed data. A read of the
-// transaction's own write doesn't count, since it shows nothing of what others have committed.
+// Whether a read brings what its transaction knows of the row up to date. One that saw the
+// transaction's own write shows nothing of what others have committed, so it only counts if it's
+// the transaction's first read of the row.
+spec fn is_fresh_look(history: History, reading: Position) -> Bool {
+  (every own: Position { not stands_at(history, own, reading) }) or every earlier in 0..reading {
+    history.grouping.owners[earlier] != history.grouping.owners[reading]
+      or history.statement(earlier).action != history.statement(reading).action
+  }
+}
+
+// A fresh look at a write's row, earlier in its transaction.
 spec fn informs(history: History, reading: Position, write: Position) -> Bool {
-  reading < write
-    and is_read_and_write(history, reading, write)
-    and every own: Position { not stands_at(history, own, reading) }
+  reading < write and is_read_and_write(history, reading, write) and is_fresh_look(history, reading)
 }
 
 // The write rests on the latest read that informs it.
@@ -45,6 +52,12 @@ fn find_bases(reads: Reads) -> Map<Position, Position> {
     (result.get(write) == reading) == rests_on(reads.versions.history, write, reading)
   }
 
+  claim every write: Position, reading: Position {
+    if reading < write and is_read_and_write(reads.versions.history, reading, write) {
+      result.has(write)
+    }
+  }
+
   history = reads.versions.history
   var bases = Map<Position, Position>(), latest_reads = Map<(Size, Text), Position>()
   for position, statement in history.grouping.statements {
@@ -52,24 +65,32 @@ fn find_bases(reads: Reads) -> Map<Position, Position> {
       (bases.get(write) == reading) == (write < position and rests_on(history, write, reading))
     }
 
+    invariant every write: Position, reading: Position {
+      if reading < write < position and is_read_and_write(history, reading, write) {
+        bases.has(write)
+      }
+    }
+
     invariant every key, reading in latest_reads {
       reading < position
         and history.grouping.owners[reading] == key.0
         and history.statement(reading).action == :read(key.1)
-        and every own: Position { not stands_at(history, own, reading) }
+        and is_fresh_look(history, reading)
     }
 
     invariant every reading in 0..position {
-      if history.statement(reading).action is :read(row)
-          and every own: Position { not stands_at(history, own, reading) } {
+      if history.statement(reading).action is :read(row) {
         latest_reads.get((history.grouping.owners[reading], row)) is some(latest)
-          and reading <= latest
+          and if is_fresh_look(history, reading) { reading <= latest }
       }
     }
 
     owner = history.grouping.owners[position]
-    if statement.action is :read(row) and reads.source(position, row) is not :own(_) {
-      latest_reads[(owner, row)] = position
+    if statement.action is :read(row) {
+      is_first = not latest_reads.has((owner, row))
+      if is_first or reads.source(position, row) is not :own(_) {
+        latest_reads[(owner, row)] = position
+      }
     } else if statement.action is :write(row) and latest_reads.get((owner, row)) is some(reading) {
       bases[position] = reading
     }
@@ -209,14 +230,19 @@ pub proof fn unseen_commits_are_reported(
     }
   }
 
-  claim if find_updates(reads) returns updates {
+  claim if find_bases(reads) returns _ and find_updates(reads) returns updates {
     any lost in find_lost_updates(reads, updates) {
       lost.row == row and lost.version.commit == ours.commit and is_lost_to(history, theirs, lost)
     }
   }
 
-  if find_bases(reads).get(ours.write) is some(basis) {
-    stale_writes_are_reported(reads, Update { row, reading: basis, version: ours }, theirs)
+  if find_bases(reads) returns bases {
+    prove bases.has(ours.write)
+    stale = Update { row, reading: bases[ours.write], version: ours }
+    prove rests_on(history, ours.write, stale.reading)
+    prove stale.reading < theirs.commit
+    prove is_lost_to(history, theirs, stale)
+    stale_writes_are_reported(reads, stale, theirs)
   }
 }
 
