@@ -80,6 +80,16 @@ test "sorts by time, to the nanosecond, and keeps ties in order" {
   expect statements.map(statement => statement.place.line) == [4, 2, 3, 1]
 }
 
+test "a leap second comes before the next day" {
+  statements = collect([
+    "2016-12-31T23:59:59.9Z a read x",
+    "2016-12-31T23:59:60.5Z b write x",
+    "2017-01-01T00:59:60.6+01:00 b commit",
+    "2017-01-01T00:00:00.1Z a write x",
+  ])
+  expect statements.map(statement => statement.place.line) == [1, 2, 3, 4]
+}
+
 test "refuses a connection whose time goes back" {
   expect collect(["2027-01-06T09:00:01Z a begin", "2027-01-06T09:00:00Z a commit"]) fails BadLine {
     place: Place { file: 0, line: 2 },
