@@ -90,6 +90,34 @@ test "a leap second comes before the next day" {
   expect statements.map(statement => statement.place.line) == [1, 2, 3, 4]
 }
 
+// The seconds around the end of 2016, as clocks in three zones showed them.
+table Second | utc: Str              | delhi: Str            | new_york: Str {
+  last       | "2016-12-31T23:59:59" | "2017-01-01T05:29:59" | "2016-12-31T18:59:59"
+  leap       | "2016-12-31T23:59:60" | "2017-01-01T05:29:60" | "2016-12-31T18:59:60"
+  next       | "2017-01-01T00:00:00" | "2017-01-01T05:30:00" | "2016-12-31T19:00:00"
+}
+
+type Zone = utc | delhi | new_york
+type Nanos = Int where 0 <= it <= 999_999_999
+data Tick { second: Second, nanos: Nanos, zone: Zone, is_on_a: Bool }
+
+fn Tick.line(self) -> Text {
+  fraction = if @nanos == 0 { "" } else { ".{@nanos.zero_pad(9)}" }
+  stamp = match @zone {
+    :utc => "{@second.utc}{fraction}Z"
+    :delhi => "{@second.delhi}{fraction}+05:30"
+    :new_york => "{@second.new_york}{fraction}-05:00"
+  }
+
+  "{stamp} {if @is_on_a { "a" } else { "b" }} commit"
+}
+
+test "a log that's in order stays so, however its times are spelled" (ticks: List<Tick>) {
+  lines = ticks.sorted_by(tick => (Int(tick.second), tick.nanos)).map(tick => tick.line())
+  expect collect(lines.map(line => line[..])).map(statement => statement.place.line)
+    == List.filled_by(ticks.size, index => index + 1)
+}
+
 test "refuses a connection whose time goes back" {
   expect collect(["2027-01-06T09:00:01Z a begin", "2027-01-06T09:00:00Z a commit"]) fails BadLine {
     place: Place { file: 0, line: 2 },
