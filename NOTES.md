@@ -42,4 +42,5 @@
 - A pause is listed even if its transaction ended later. One that never ends lasts until the last
   statement of all the logs. Pauses don't change the exit code.
 - A pause is compared with the limit to the nanosecond, and shown rounded down to the microsecond.
+- A leap second counts as the last nanosecond before it, so the statements in it are ties.
 - Transactions are numbered in the order that they started, and times are shown in UTC.

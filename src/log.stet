@@ -80,6 +80,17 @@ fn parse_action(text: Str) -> (Action, Str) {
   }
 }
 
+// A Timestamp has no leap seconds, and parsing gives the second after one, which would mix the two
+// up. So a leap second counts as the last instant of the second before it.
+fn parse_time(stamp: Str) -> time.Timestamp {
+  parsed = time.Timestamp.parse(stamp) catch _ { fail Problem.bad_time }
+  is_leap_second = stamp.split(':').get(2) is some(seconds) and seconds.starts_with("60")
+  if not is_leap_second { return parsed }
+
+  (next_second, _) = parsed.to_parts()
+  time.Timestamp.from_stand_in((next_second - 1, 999_999_999)) else fail Problem.bad_time
+}
+
 spec fn is_blank_or_comment(line: [u8]) -> Bool { line.trim().first() is none | some('#') }
 
 fn parse_line(line: [u8], place: Place) -> Statement? {
@@ -92,7 +103,7 @@ fn parse_line(line: [u8], place: Place) -> Statement? {
   (stamp, after_stamp) = cut_word(text)
   (connection, rest) = cut_word(after_stamp)
   if rest.is_empty() { fail Problem.too_short }
-  logged_at = time.Timestamp.parse(stamp) catch _ { fail Problem.bad_time }
+  logged_at = parse_time(stamp)
   (action, note) = parse_action(rest)
   Statement { place, time: logged_at, connection, action, note }
 }

@@ -56,6 +56,7 @@ test "says what's wrong with a line" {
   expect problem_with([0xff]) == :not_utf8
   expect problem_with("2027-01-06T09:00:00Z a") == :too_short
   expect problem_with("2027-02-30T09:00:00Z a commit") == :bad_time
+  expect problem_with("0000-01-01T00:59:60+01:00 a commit") == :bad_time  // It's before the year 0.
   expect problem_with("2027-01-06T09:00:00Z a select 1") == :unknown_verb
   expect problem_with("2027-01-06T09:00:00Z a write") == :no_row
   expect problem_with("2027-01-06T09:00:00Z a rollback to") == :bad_savepoint
