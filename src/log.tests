@@ -64,6 +64,10 @@ test "says what's wrong with a line" {
   expect problem_with("2027-01-06T09:00:00Z a rollback s") == :extra_words
 }
 
+test "a comment is ignored even if it isn't UTF-8" {
+  expect problem_with(concat(["# caf", [0xe9]])) is none
+}
+
 test "no line is skipped unless it's blank or a comment" (start: Bool, rest: Text) {
   line = if start { "2027-01-06T09:00:00Z a {rest}" } else { rest }
   if problem_with(line) is none and not line.is_blank() and not line.trim().starts_with("#") {
