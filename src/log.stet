@@ -94,6 +94,7 @@ fn parse_time(stamp: Str) -> time.Timestamp {
 spec fn is_blank_or_comment(line: [u8]) -> Bool { line.trim().first() is none | some('#') }
 
 fn parse_line(line: [u8], place: Place) -> Statement? {
+  claim if is_blank_or_comment(line) { succeeds }
   claim if succeeds { (result is none) == is_blank_or_comment(line) }
   claim if succeeds and result is some(statement) { statement.place == place }
 
@@ -142,7 +143,7 @@ pub fn Collector.add_line(edit self, line: [u8], place: Place) {
     @statements == old @statements
   }
 
-  claim if fails bad { bad.place == place }
+  claim if fails bad { bad.place == place and not is_blank_or_comment(line) }
 
   // A statement is refused only if its connection's time goes back.
   claim if parse_line(line, place) returns some(added) {
