@@ -98,9 +98,10 @@ fn parse_line(line: [u8], place: Place) -> Statement? {
   claim if succeeds { (result is none) == is_blank_or_comment(line) }
   claim if succeeds and result is some(statement) { statement.place == place }
 
-  text = (line.utf8() else fail Problem.not_utf8).trim()
-  if text.is_empty() or text.starts_with("#") { return none }
+  trimmed = line.trim()
+  if trimmed.is_empty() or trimmed.starts_with("#") { return none }
 
+  text = trimmed.utf8() else fail Problem.not_utf8
   (stamp, after_stamp) = cut_word(text)
   (connection, rest) = cut_word(after_stamp)
   if rest.is_empty() { fail Problem.too_short }
