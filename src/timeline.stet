@@ -16,6 +16,9 @@ data Row { place: Text = "", time: Text = "", left: Text = "", right: Text = "" 
 fn wrap(text: Str, indent: Str) -> List<Text> {
   room = max_column_width - indent.size
   var lines = List<Text>()
+
+  // The last line's width is kept, since characters of no width can make it slow to measure.
+  var width = 0
   for word in text.words() {
     pieces = if unicode.display_width(word) <= room {
       [word]
@@ -25,11 +28,12 @@ fn wrap(text: Str, indent: Str) -> List<Text> {
 
     for index, piece in pieces {
       spaced = if index == 0 { " {piece}" } else { "{piece}" }
-      if edit lines.last() is some(line)
-          and unicode.display_width(line + spaced) <= max_column_width {
+      width += unicode.display_width(spaced)
+      if width <= max_column_width and edit lines.last() is some(line) {
         line += spaced
       } else {
         lines.push("{indent}{piece}")
+        width = indent.size + unicode.display_width(piece)
       }
     }
   }
