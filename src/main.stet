@@ -23,7 +23,10 @@ const exit_trouble: u8 = 2
 data Unreadable { message: LogLine }
 
 fn read_log(path: Path?, name: LogLine, file: Int, edit collector: log.Collector) {
-  claim if succeeds { log.Collector.add_line never failed }
+  // It succeeds only if the log was read to its end, and no line was refused.
+  claim if succeeds {
+    io.Reader.each_line returned _ and log.Collector.add_line never failed
+  }
 
   var line_number = 0
   io.reader_or_stdin(path).each_line(line => {
@@ -66,6 +69,11 @@ fn main() -> u8 {
   }
 
   claim if read_logs failed _ { result == 2 }
+
+  // Once the logs are read, it never gives a verdict without having written the report.
+  claim if result != 2 {
+    after read_logs(_) returned _ { Report.write returned _ }
+  }
 
   options = cli.read<Options>("txlog") catch e { return cli.report(e) }
   statements = read_logs(options.logs) catch e {
