@@ -24,6 +24,17 @@ test "reads files or standard input" with scenarios {
   })
 }
 
+const shop_log: [u8] = embed "../examples/shop.log"
+const readme: [u8] = embed "../README.md"
+
+test "the README shows what the example log gives" with scenarios {
+  with_tool(() => {
+    write_file("shop.log", shop_log)
+    outcome = run_command("shop.log")
+    expect outcome.exit_code == 1 and readme.contains("examples/shop.log\n{outcome.stdout}```")
+  })
+}
+
 test "a log that can't be read gives an error and no report" with scenarios {
   with_tool(() => {
     expect run_command("a.log bad.log") == CommandResult {
