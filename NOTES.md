@@ -13,6 +13,22 @@
   saved later? The spec speaks of one transaction's read and write, so that isn't reported.
 - **What if a savepoint isn't known?** We take it to be older than everything that the log shows of
   its transaction, and warn. So a write that may have been rolled back doesn't count as surviving.
+  But it can hide a lost update, as when `savepoint SP` is followed by `rollback to sp`. Should
+  savepoints' names ignore case, as in SQL?
+- **Under `--autocommit`, what if a transaction's `begin` isn't in the log,** as at the start of a
+  rotated one? Its statements each commit at once. So in `write x`, `rollback`, the write counts as
+  surviving, with no warning, since a pool that resets its connections logs the same. It survives in
+  `savepoint s`, `write x`, `rollback to s` too, with a warning, though SQLite would undo it. We could
+  instead doubt a connection's statements until its first `begin`, commit or rollback.
+- **Should a tie between two logs get a warning?** The log that's named first wins. So if times are
+  in whole seconds, `a.log b.log` can show a lost update where `b.log a.log` shows none.
+- **Should a note or a comment that seems to hold another line be refused?** Only LF ends a line. So
+  if lines end in CR alone, or `cat` joins a log that lacks its last LF to another, statements can
+  vanish into a note or a comment, with no warning. Refusing them would refuse some real notes too.
+- **Should a note that isn't UTF-8 be accepted?** It's an error, though notes are only shown.
+- **Should a lost update list every write that it missed?** It does, since each is a lost edit. But
+  200 connections that race for one row turn a log of 37 MB into a report of 3.6 GB, which takes
+  37 seconds. We could list the latest few, and count the rest.
 
 ## Rules that must always hold
 1. Every statement belongs to exactly one transaction, on its own connection.

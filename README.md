@@ -58,7 +58,7 @@ start with `#`, are ignored. Any other line that can't be understood is an error
 A connection, a row and a name are one word each. A note is any text, such as the value, and is only
 shown. Log each statement once it has succeeded, with the time that it finished. Statements are
 merged by time, and ties keep the order of the input. One connection's times can't go back, so name
-rotated logs oldest first.
+rotated logs oldest first. With `--autocommit`, the logs have to include each transaction's `begin`.
 
 ## What counts as a lost update
 A transaction read a row, another committed a write to it, and then the first wrote the row and
@@ -68,9 +68,9 @@ an overlap instead. NOTES.md has the finer points.
 
 ## How it's checked
 Proved, for any run that doesn't crash or run out of memory:
-- **Reading.** Each line that isn't blank or a comment gives one statement, or else an error. After
-  an error there's no report, and the exit code is 2. Passing each log's lines in, numbering them,
-  and what a line's words mean are only tested.
+- **Reading.** Blank lines and comments are ignored. Any other line gives one statement, or else an
+  error. After a bad line or a failed read there's no report, and the exit code is 2. Passing each
+  log's lines in, numbering them, and what a line's time and words mean are only tested.
 - **Merging.** Each statement is kept once, in time order, with ties in the order of the input. One
   connection's statements are never reordered.
 - **Transactions.** Every statement is in exactly one, on its own connection. A transaction has all
