@@ -153,6 +153,10 @@ fn Expected.warnings(self) -> List<Text> {
       lines.push("{start} a transaction was already open, and it carries on")
     }
 
+    if @database.endings_without_begin.has(at) {
+      lines.push("{start} no begin, so its transaction is taken to be older than the log")
+    }
+
     if observed.unknown_savepoints.has(at) {
       lines.push("{start} no such savepoint, so it's taken to be older than the log")
     }

@@ -123,6 +123,25 @@ pub proof fn rolled_back_writes_never_survive(history: History, write: Position,
   }
 }
 
+// The same harm, whatever the mode and however the statements were grouped. The log may start after
+// a transaction's `begin`, and then a rollback is the first sign that one was open.
+pub proof fn a_first_rollback_undoes_earlier_writes(
+  history: History,
+  write: Position,
+  rollback: Position,
+) {
+  require write < rollback < history.grouping.statements.size
+  require history.statement(write).connection == history.statement(rollback).connection
+  require history.statement(rollback).action is :rollback
+  require every earlier in 0..rollback {
+    if history.statement(earlier).connection == history.statement(rollback).connection {
+      history.statement(earlier).action is not :begin | :commit | :rollback | :disconnect
+    }
+  }
+
+  claim not history.survives(write)
+}
+
 // Nor does a savepoint protect a write once it's released, as in
 // `savepoint s; write x; savepoint s; release s; rollback to s`. The write is at index `at`.
 pub proof fn released_savepoints_protect_nothing(

@@ -325,5 +325,10 @@ test "prints what the toy database did, for busy logs" with scenarios {
     }
 
     expect printed.contains("\n2 lost updates")
+    expect if autocommit {
+      printed.count("no begin") >= 5
+    } else {
+      not printed.contains("no begin")
+    }
   })
 }

@@ -128,6 +128,8 @@ pub const idle_limit = 1.5s
 pub data Database {
   autocommit: Bool,
   entries: List<Entry>,
+  already_begun: Set<Client>,  // The clients that are still in a transaction from before the log.
+  endings_without_begin: Set<Int> = Set(),
   started: Int = 0,
   sessions: Map<Client, Session> = Map(),
   committed: List<Write> = [],
@@ -180,6 +182,10 @@ fn Database.run(edit self, at: Int, step: Step) {
     @observed.unknown_savepoints.add(at)
   }
 
+  if step.op is :commit | :rollback and @already_begun.swap_remove(step.client) {
+    @endings_without_begin.add(at)
+  }
+
   match step.op {
     :begin => {}
     :read(row) => {
@@ -214,12 +220,21 @@ fn Database.run(edit self, at: Int, step: Step) {
     :rollback | :disconnect => return @restore(edit session, [])
   }
 
-  if @autocommit and is_new and step.op is not :begin { return @commit(session) }
+  is_outside = @autocommit and is_new and not @already_begun.has(step.client)
+  if is_outside and step.op is not :begin { return @commit(session) }
   @sessions[step.client] = session
 }
 
+// Whether the client had sent a `begin` before the log started.
+fn Run.starts_in_transaction(self, client: Client) -> Bool {
+  ops = @steps.filter(step => step.client == client).map(step => step.op)
+  at = ops.find_where(op => op is :begin | :commit | :rollback | :disconnect) else return false
+  @autocommit and at > 0 and ops[at] is :commit | :rollback
+}
+
 pub fn play(run: Run) -> Database {
-  var database = Database { autocommit: run.autocommit, entries: run.entries() }
+  already_begun = Set.of(Client.all.filter(client => run.starts_in_transaction(client)))
+  var database = Database { autocommit: run.autocommit, entries: run.entries(), already_begun }
   for at, step in run.steps { database.run(at, step) }
   for session in database.sessions.values() {
     database.note_pause(session.last_active, run.steps.size - 1)
