@@ -15,11 +15,8 @@
   its transaction, and warn. So a write that may have been rolled back doesn't count as surviving.
   But it can hide a lost update, as when `savepoint SP` is followed by `rollback to sp`. Should
   savepoints' names ignore case, as in SQL?
-- **Under `--autocommit`, what if a transaction's `begin` isn't in the log,** as at the start of a
-  rotated one? Its statements each commit at once. So in `write x`, `rollback`, the write counts as
-  surviving, with no warning, since a pool that resets its connections logs the same. It survives in
-  `savepoint s`, `write x`, `rollback to s` too, with a warning, though SQLite would undo it. We could
-  instead doubt a connection's statements until its first `begin`, commit or rollback.
+- **Under `--autocommit`, should `savepoint s`, `write x`, `rollback to s` undo the write** outside a
+  transaction? It survives, with a warning, though SQLite would undo it.
 - **Should a tie between two logs get a warning?** The log that's named first wins. So if times are
   in whole seconds, `a.log b.log` can show a lost update where `b.log a.log` shows none.
 - **Should a note or a comment that seems to hold another line be refused?** Only LF ends a line. So
@@ -32,8 +29,9 @@
 
 ## Rules that must always hold
 1. Every statement belongs to exactly one transaction, on its own connection.
-2. A write that was rolled back, wholly or to a savepoint, never counts as surviving. Nor does one
-   whose transaction disconnected or never ended.
+2. A write that was rolled back, wholly or to a savepoint, never counts as surviving, even if its
+   `begin` was before the log. Nor does one whose transaction disconnected or never ended. Under
+   `--autocommit`, README.md says when a `begin` is taken to be missing, and what goes unnoticed.
 3. A read saw its own transaction's latest standing write, or else the latest one committed before
    it. It never saw another transaction's uncommitted work.
 4. A lost update is reported only when another commit changed the row between a transaction's read

@@ -58,7 +58,17 @@ start with `#`, are ignored. Any other line that can't be understood is an error
 A connection, a row and a name are one word each. A note is any text, such as the value, and is only
 shown. Log each statement once it has succeeded, with the time that it finished. Statements are
 merged by time, and ties keep the order of the input. One connection's times can't go back, so name
-rotated logs oldest first. With `--autocommit`, the logs have to include each transaction's `begin`.
+rotated logs oldest first.
+
+### A log that starts inside a transaction
+With `--autocommit`, a rotated log may lack a transaction's `begin`. So take a connection's first
+`begin`, `commit`, `rollback` or `disconnect` in all the logs. If it's `commit` or `rollback`, then it
+and the connection's earlier statements, if there are any, are one transaction, and it gets a warning.
+
+The log can't always settle this:
+- A pool's first reset looks like a missing `begin`, so writes that did commit can count as undone.
+- A cut transaction that disconnects or never ends goes unnoticed, and its writes count as committed.
+  So does one that sends a second `begin`, for the writes before that.
 
 ## What counts as a lost update
 A transaction read a row, another committed a write to it, and then the first wrote the row and
@@ -75,10 +85,12 @@ Proved, for any run that doesn't crash or run out of memory:
   connection's statements are never reordered.
 - **Transactions.** Every statement is in exactly one, on its own connection. A transaction has all
   that its connection did, up to its commit, rollback or disconnect. Under `--autocommit`, a statement
-  outside `begin` is a whole transaction. Nothing else commits without a `commit`.
+  outside `begin` is a whole transaction, unless the rule above finds that its `begin` is missing.
+  Nothing else commits without a `commit`.
 - **Rollbacks.** A write survives exactly when its transaction committed, and no rollback to a
   savepoint undid it. Such a rollback undoes just the writes since its savepoint, by the rules in
-  NOTES.md for reused, released and unknown names.
+  NOTES.md for reused, released and unknown names. If a `rollback` is a connection's first `begin`,
+  `commit`, `rollback` or `disconnect`, then none of its earlier writes survives, in either mode.
 - **Reads.** A read saw its transaction's latest standing write to the row, or else the latest
   committed one.
 - **Lost updates.** An update is found to be lost, once, exactly when another transaction committed a

@@ -7,7 +7,7 @@ pub type Position = Size
 // What a statement does on a connection that has no open transaction, unless it's `begin`.
 pub type Mode =
   | implicit_begin  // It starts a transaction, as in standard SQL.
-  | autocommit      // It's a whole transaction, and commits at once.
+  | autocommit      // It commits at once, unless its `begin` seems to be older than the log.
 
 pub type Outcome = committed | rolled_back | disconnected | open
 
@@ -24,11 +24,20 @@ pub type Grouping {
   pub readonly statements: List<Statement>,
   pub readonly transactions: List<Transaction>,
   pub readonly owners: List<Size>,
+  pub readonly mode: Mode,
 }
   claim @owners.size == @statements.size
   claim is_partition(@transactions, @owners)
   claim every transaction in @transactions { is_well_formed(transaction, @statements) }
   claim every transaction in @transactions { skips_nothing(transaction, @statements) }
+  claim every transaction in @transactions { follows_mode(transaction, @statements, @mode) }
+
+// Whether the transaction needed a `begin` to hold it open, and the log doesn't have that.
+pub fn Grouping.lacks_begin(self, transaction: Transaction) -> Bool {
+  @mode is :autocommit
+    and transaction.positions.size > 1
+    and @statements[transaction.positions[0]].action is not :begin
+}
 
 // Every statement is in its owner, and in no other transaction.
 spec fn is_partition(transactions: [Transaction], owners: [Size]) -> Bool {
@@ -77,34 +86,88 @@ spec fn skips_nothing(transaction: Transaction, statements: [Statement]) -> Bool
   }
 }
 
-// Under autocommit, a statement outside `begin` is a whole transaction. Nothing else commits
-// without a `commit`.
+// Whether this is its connection's first begin, commit, rollback or disconnect.
+spec fn is_first_boundary(statements: [Statement], position: Position) -> Bool {
+  position < statements.size
+    and statements[position].action is :begin | :commit | :rollback | :disconnect
+    and every earlier in 0..position {
+      if statements[earlier].connection == statements[position].connection {
+        statements[earlier].action is not :begin | :commit | :rollback | :disconnect
+      }
+    }
+}
+
+// Whether the statement comes before a commit or a rollback that's its connection's first boundary.
+spec fn began_before_log(statements: [Statement], position: Position) -> Bool {
+  any end in position + 1..statements.size {
+    is_first_boundary(statements, end)
+      and statements[end].connection == statements[position].connection
+      and statements[end].action is :commit | :rollback
+  }
+}
+
+// Under autocommit, a statement outside `begin` is a whole transaction, unless that `begin` is
+// taken to be older than the log. Nothing else commits without a `commit`.
 pub spec fn follows_mode(transaction: Transaction, statements: [Statement], mode: Mode) -> Bool {
   first = transaction.positions.first() else return false
   last = transaction.positions.last() else return false
   if max(first, last) >= statements.size { return false }
 
-  if mode is :autocommit and statements[first].action is not :begin {
+  if mode is :autocommit
+      and statements[first].action is not :begin
+      and not began_before_log(statements, first) {
     transaction.positions.size == 1 and transaction.outcome is not :open
   } else {
     (transaction.outcome is :committed) == (statements[last].action is :commit)
   }
 }
 
-table outcome_after(action: Action, is_first: Bool, mode: Mode) -> Outcome {
-  :commit     | _    | _           => :committed
-  :rollback   | _    | _           => :rolled_back
-  :disconnect | _    | _           => :disconnected
-  :begin      | _    | _           => :open
-  _           | true | :autocommit => :committed
-  _           | _    | _           => :open
+fn find_first_boundaries(statements: [Statement]) -> Map<Text, Position> {
+  claim every connection, position in result {
+    is_first_boundary(statements, position) and statements[position].connection == connection
+  }
+
+  claim every position, statement in statements {
+    if is_first_boundary(statements, position) { result.get(statement.connection) == position }
+  }
+
+  var boundaries = Map<Text, Position>()
+  for position, statement in statements {
+    invariant every connection, first in boundaries {
+      is_first_boundary(statements, first) and statements[first].connection == connection
+    }
+
+    invariant every earlier in 0..position {
+      if statements[earlier].action is :begin | :commit | :rollback | :disconnect {
+        boundaries.has(statements[earlier].connection)
+      }
+    }
+
+    if statement.action is :begin | :commit | :rollback | :disconnect {
+      _ = boundaries.get_or_insert(statement.connection, position)
+    }
+  }
+
+  boundaries
+}
+
+table outcome_after(action: Action, commits_at_once: Bool) -> Outcome {
+  :commit     | _     => :committed
+  :rollback   | _     => :rolled_back
+  :disconnect | _     => :disconnected
+  :begin      | _     => :open
+  _           | true  => :committed
+  _           | false => :open
 }
 
 // Transactions are numbered in the order that they started.
 pub fn group(take statements: List<Statement>, mode: Mode) -> Grouping {
-  claim result.statements == old statements
-  claim every transaction in result.transactions {
-    follows_mode(transaction, result.statements, mode)
+  claim result.statements == old statements and result.mode == mode
+
+  first_boundaries = if mode is :autocommit {
+    find_first_boundaries(statements)
+  } else {
+    Map<Text, Position>()
   }
 
   var transactions = List<Transaction>(), owners = List<Size>()
@@ -130,7 +193,13 @@ pub fn group(take statements: List<Statement>, mode: Mode) -> Grouping {
 
     id = open_by_connection.get(statement.connection) else transactions.size
     is_first = id == transactions.size
-    outcome = outcome_after(statement.action, is_first, mode)
+
+    // A log can start partway through a transaction, which shows when it ends without a `begin`.
+    is_older_than_log = first_boundaries.get(statement.connection) is some(end)
+      and position < end
+      and statements[end].action is :commit | :rollback
+    commits_at_once = mode is :autocommit and is_first and not is_older_than_log
+    outcome = outcome_after(statement.action, commits_at_once)
     if is_first {
       transactions.push(Transaction {
         connection: statement.connection,
@@ -150,5 +219,5 @@ pub fn group(take statements: List<Statement>, mode: Mode) -> Grouping {
     }
   }
 
-  Grouping { statements, transactions, owners }
+  Grouping { statements, transactions, owners, mode }
 }

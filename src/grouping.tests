@@ -32,6 +32,19 @@ test "with autocommit, only begin holds a transaction open" {
 
 test "with autocommit, no statement outside begin joins the next one" {
   statement = each("read x", "write x", "savepoint s", "rollback to s", "release s")
-  expect groups("a {statement}; a write y; a rollback", :autocommit)
-    == "[0] committed; [1] committed; [2] rolled_back"
+  expect groups("a commit; a {statement}; a write y; a rollback", :autocommit)
+    == "[0] committed; [1] committed; [2] committed; [3] rolled_back"
+}
+
+test "with autocommit, a first commit or rollback takes its connection's earlier statements" {
+  statement = each("read x", "write x", "savepoint s", "rollback to s", "release s")
+  expect groups("a {statement}; b begin; a write y; a rollback; a write y; a commit", :autocommit)
+    == "[0, 2, 3] rolled_back; [1] open; [4] committed; [5] committed"
+  expect groups("a {statement}; a commit", :autocommit) == "[0, 1] committed"
+}
+
+test "with autocommit, a first disconnect or another connection's rollback takes nothing" {
+  expect groups("a write x; a disconnect; a write x; a rollback", :autocommit)
+    == "[0] committed; [1] disconnected; [2] committed; [3] rolled_back"
+  expect groups("a write x; b rollback", :autocommit) == "[0] committed; [1] rolled_back"
 }

@@ -5,7 +5,8 @@ test "a write's fate follows its transaction's" {
   expect history_of("a write x; a rollback; a commit").fate(0) == :undone(1)
   expect history_of("a write x; a disconnect; a commit").fate(0) == :undone(1)
   expect history_of("a write x; b commit").fate(0) == :pending
-  expect history_of("a write x; a rollback", :autocommit).fate(0) == :committed(0)
+  expect history_of("a write x; a rollback", :autocommit).fate(0) == :undone(1)
+  expect history_of("a commit; a write x; a rollback", :autocommit).fate(1) == :committed(1)
 }
 
 test "a commit doesn't bring back a write that was undone" {

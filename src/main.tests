@@ -65,7 +65,7 @@ test "counts the transactions by how they ended" with scenarios {
     expect run_command("", input: input).stdout.lines()[0]
       == "8 statements in 5 transactions: 1 committed, 1 rolled back, 1 ended by a disconnect, 1 still open, 1 empty."
     expect run_command("--autocommit", input: input).stdout.lines()[0]
-      == "8 statements in 8 transactions: 4 committed, 4 empty."
+      == "8 statements in 6 transactions: 3 committed, 1 rolled back, 2 empty."
     expect run_command("--all").stdout.lines()[0] == "0 statements in 0 transactions."
   })
 }

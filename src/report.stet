@@ -165,6 +165,11 @@ fn Report.warnings(self) -> List<List<Text>> {
   }
 
   for transaction in @history().grouping.transactions {
+    if @history().grouping.lacks_begin(transaction) {
+      doubt = "no begin, so its transaction is taken to be older than the log"
+      warnings.push((transaction.last_position(), doubt))
+    }
+
     for position in transaction.positions[1..] {
       if @history().statement(position).action is :begin {
         warnings.push((position, "a transaction was already open, and it carries on"))
