@@ -279,6 +279,24 @@ test "only a connection's first commit or rollback can lack its begin" with scen
   })
 }
 
+test "a rollback to a savepoint outside a transaction is an error" with scenarios {
+  with_tool(() => {
+    script = "wait 1; a begin; a commit; a savepoint s; a write x; a rollback to s; a rollback to s"
+    write_file("app.log", log_text(script))
+    expect run_command("--autocommit app.log") == CommandResult {
+      exit_code: 2,
+      stderr: "txlog: app.log:5: rollback to with no transaction open\n",
+    }
+
+    // The first in time is named, and not the first to be read.
+    expect run_command("--autocommit app.log -", input: log_text("b rollback to s")).stderr
+      == "txlog: -:1: rollback to with no transaction open\n"
+    expect run_command("--autocommit", input: log_text("b read x; b rollback to s")).stderr
+      == "txlog: -:2: rollback to with no transaction open\n"
+    expect run_command("app.log").exit_code == 0
+  })
+}
+
 // The report's lines, without padding, rules or blank lines.
 fn without_layout(output: Str) -> List<Text> {
   output.lines()
