@@ -10,10 +10,17 @@ pub fn Expected.new(run: Run) -> Expected { Expected { run, database: play(run) 
 pub fn log_name(file: Int) -> Text { "{file}.log" }
 
 pub fn Expected.exit_code(self) -> Int {
+  if not @database.stray_rollbacks.is_empty() { return 2 }
   if @database.observed.lost.is_empty() { 0 } else { 1 }
 }
 
+pub fn Expected.error(self) -> Text {
+  entry = @database.entries[@database.stray_rollbacks.first() else return ""]
+  "txlog: {log_name(entry.file)}:{entry.line}: rollback to with no transaction open\n"
+}
+
 pub fn Expected.lines(self, lists_all: Bool) -> List<Text> {
+  if not @database.stray_rollbacks.is_empty() { return [] }
   lost = @database.observed.lost.keys().sorted()
   @summary()
     + section("Lost updates", lost.flat_map(at => @lost_update(at)))

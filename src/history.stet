@@ -142,6 +142,27 @@ pub proof fn a_first_rollback_undoes_earlier_writes(
   claim not history.survives(write)
 }
 
+// Likewise, a write doesn't survive its connection's rollback to an earlier savepoint, so long as
+// nothing that starts or ends a transaction comes between them.
+pub proof fn a_rollback_to_undoes_earlier_writes(
+  history: History,
+  write: Position,
+  rollback: Position,
+) {
+  require write < rollback < history.grouping.statements.size
+  require history.statement(write).connection == history.statement(rollback).connection
+  require history.statement(write).action is :write(_)
+  require history.statement(rollback).action is :rollback_to(name)
+    and every between in write..rollback {
+      if history.statement(between).connection == history.statement(rollback).connection {
+        history.statement(between).action is not :begin | :commit | :rollback | :disconnect
+          and history.statement(between).action != :savepoint(name)
+      }
+    }
+
+  claim not history.survives(write)
+}
+
 // Nor does a savepoint protect a write once it's released, as in
 // `savepoint s; write x; savepoint s; release s; rollback to s`. The write is at index `at`.
 pub proof fn released_savepoints_protect_nothing(

@@ -304,7 +304,8 @@ fn without_layout(output: Str) -> List<Text> {
     .filter(line => not line.bytes.all(byte => byte is '=' | '-' | '+'))
 }
 
-// Runs the tool on the toy database's logs, checks all that it prints, and returns that.
+// Runs the tool on the toy database's logs, checks all that it prints, and returns the report. If
+// the logs are rightly refused, it mends them and runs it again.
 fn checked_report(run: Run, lists_all: Bool) -> Text {
   var arguments = "--idle {idle_limit}"
   if run.autocommit { arguments += " --autocommit" }
@@ -317,7 +318,11 @@ fn checked_report(run: Run, lists_all: Bool) -> Text {
   outcome = run_command(arguments)
   wanted = Expected(run)
   expect without_layout(outcome.stdout) == wanted.lines(lists_all)
-  expect outcome.exit_code == wanted.exit_code() and outcome.stderr == ""
+  expect outcome.exit_code == wanted.exit_code() and outcome.stderr == wanted.error()
+  if outcome.exit_code == 2 {
+    return checked_report(run.without_stray_rollbacks(), lists_all)
+  }
+
   outcome.stdout
 }
 

@@ -130,6 +130,7 @@ pub data Database {
   entries: List<Entry>,
   already_begun: Set<Client>,  // The clients that are still in a transaction from before the log.
   endings_without_begin: Set<Int> = Set(),
+  stray_rollbacks: List<Int> = [],  // The rollbacks to a savepoint that were outside a transaction.
   started: Int = 0,
   sessions: Map<Client, Session> = Map(),
   committed: List<Write> = [],
@@ -221,6 +222,7 @@ fn Database.run(edit self, at: Int, step: Step) {
   }
 
   is_outside = @autocommit and is_new and not @already_begun.has(step.client)
+  if is_outside and step.op is :rollback_to(_) { @stray_rollbacks.push(at) }
   if is_outside and step.op is not :begin { return @commit(session) }
   @sessions[step.client] = session
 }
@@ -241,6 +243,13 @@ pub fn play(run: Run) -> Database {
   }
 
   database
+}
+
+// Most long runs under autocommit are refused, so this mends one, to test the rest of it too.
+pub fn Run.without_stray_rollbacks(self) -> Run {
+  var steps = copy @steps
+  for at in reverse play(self).stray_rollbacks { _ = steps.remove(at) }
+  Run { ..self, steps }
 }
 
 fn deduce(run: Run) -> Observations {
