@@ -15,8 +15,6 @@
   its transaction, and warn. So a write that may have been rolled back doesn't count as surviving.
   But it can hide a lost update, as when `savepoint SP` is followed by `rollback to sp`. Should
   savepoints' names ignore case, as in SQL?
-- **Under `--autocommit`, should `savepoint s`, `write x`, `rollback to s` undo the write** outside a
-  transaction? It survives, with a warning, though SQLite would undo it.
 - **Should a tie between two logs get a warning?** The log that's named first wins. So if times are
   in whole seconds, `a.log b.log` can show a lost update where `b.log a.log` shows none.
 - **Should a note or a comment that seems to hold another line be refused?** Only LF ends a line. So

@@ -64,6 +64,7 @@ rotated logs oldest first.
 With `--autocommit`, a rotated log may lack a transaction's `begin`. So take a connection's first
 `begin`, `commit`, `rollback` or `disconnect` in all the logs. If it's `commit` or `rollback`, then it
 and the connection's earlier statements, if there are any, are one transaction, and it gets a warning.
+A `rollback to` that's still outside a transaction is an error. The first in merged order is named.
 
 The log can't always settle this:
 - A pool's first reset looks like a missing `begin`, so writes that did commit can count as undone.
@@ -86,7 +87,8 @@ Proved, for any run that doesn't crash or run out of memory:
 - **Transactions.** Every statement is in exactly one, on its own connection. A transaction has all
   that its connection did, up to its commit, rollback or disconnect. Under `--autocommit`, a statement
   outside `begin` is a whole transaction, unless the rule above finds that its `begin` is missing.
-  Nothing else commits without a `commit`.
+  Nothing else commits without a `commit`. The merged log is refused, with no report and exit code 2,
+  exactly when it has a `rollback to` outside a transaction, and the first is the one that's blamed.
 - **Rollbacks.** A write survives exactly when its transaction committed, and no rollback to a
   savepoint undid it. Such a rollback undoes just the writes since its savepoint, by the rules in
   NOTES.md for reused, released and unknown names. If a `rollback` is a connection's first `begin`,

@@ -1,5 +1,5 @@
 // Groups statements into transactions.
-import ./log { Action, Statement }
+import ./log { Action, BadLine, Statement }
 
 // A statement's index in the merged log. Comparing two says which statement came first.
 pub type Position = Size
@@ -31,6 +31,9 @@ pub type Grouping {
   claim every transaction in @transactions { is_well_formed(transaction, @statements) }
   claim every transaction in @transactions { skips_nothing(transaction, @statements) }
   claim every transaction in @transactions { follows_mode(transaction, @statements, @mode) }
+  claim every position in 0..@statements.size {
+    not is_stray_rollback(@statements, position, @mode)
+  }
 
 // Whether the transaction needed a `begin` to hold it open, and the log doesn't have that.
 pub fn Grouping.lacks_begin(self, transaction: Transaction) -> Bool {
@@ -122,6 +125,29 @@ pub spec fn follows_mode(transaction: Transaction, statements: [Statement], mode
   }
 }
 
+// Whether the connection sent a `begin` before `position`, and has ended no transaction since.
+spec fn has_open_begin(statements: [Statement], connection: Text, position: Position) -> Bool {
+  position <= statements.size and any start in 0..position {
+    statements[start].action is :begin
+      and statements[start].connection == connection
+      and every between in start..position {
+        if statements[between].connection == connection {
+          statements[between].action is not :commit | :rollback | :disconnect
+        }
+      }
+  }
+}
+
+// A rollback to a savepoint that's outside any transaction. The writes that it would undo have
+// been taken to commit at once, so the log can't be understood.
+spec fn is_stray_rollback(statements: [Statement], position: Position, mode: Mode) -> Bool {
+  mode is :autocommit
+    and position < statements.size
+    and statements[position].action is :rollback_to(_)
+    and not has_open_begin(statements, statements[position].connection, position)
+    and not began_before_log(statements, position)
+}
+
 fn find_first_boundaries(statements: [Statement]) -> Map<Text, Position> {
   claim every connection, position in result {
     is_first_boundary(statements, position) and statements[position].connection == connection
@@ -162,7 +188,16 @@ table outcome_after(action: Action, commits_at_once: Bool) -> Outcome {
 
 // Transactions are numbered in the order that they started.
 pub fn group(take statements: List<Statement>, mode: Mode) -> Grouping {
-  claim result.statements == old statements and result.mode == mode
+  claim if succeeds { result.statements == old statements and result.mode == mode }
+
+  // It refuses nothing but a stray rollback, and names the first.
+  claim if fails bad {
+    bad.problem is :no_transaction and any position, statement in old statements {
+      statement.place == bad.place
+        and is_stray_rollback(old statements, position, mode)
+        and every earlier in 0..position { not is_stray_rollback(old statements, earlier, mode) }
+    }
+  }
 
   first_boundaries = if mode is :autocommit {
     find_first_boundaries(statements)
@@ -181,6 +216,7 @@ pub fn group(take statements: List<Statement>, mode: Mode) -> Grouping {
     }
 
     invariant every transaction in transactions { follows_mode(transaction, statements, mode) }
+    invariant every earlier in 0..position { not is_stray_rollback(statements, earlier, mode) }
     invariant every id, transaction in transactions {
       if transaction.outcome is :open { open_by_connection.get(transaction.connection) == id }
     }
@@ -199,6 +235,10 @@ pub fn group(take statements: List<Statement>, mode: Mode) -> Grouping {
       and position < end
       and statements[end].action is :commit | :rollback
     commits_at_once = mode is :autocommit and is_first and not is_older_than_log
+    if commits_at_once and statement.action is :rollback_to(_) {
+      fail BadLine { place: statement.place, problem: :no_transaction }
+    }
+
     outcome = outcome_after(statement.action, commits_at_once)
     if is_first {
       transactions.push(Transaction {

@@ -31,9 +31,23 @@ test "with autocommit, only begin holds a transaction open" {
 }
 
 test "with autocommit, no statement outside begin joins the next one" {
-  statement = each("read x", "write x", "savepoint s", "rollback to s", "release s")
+  statement = each("read x", "write x", "savepoint s", "release s")
   expect groups("a commit; a {statement}; a write y; a rollback", :autocommit)
     == "[0] committed; [1] committed; [2] committed; [3] rolled_back"
+}
+
+test "with autocommit, a rollback to a savepoint needs a transaction" {
+  script = each(
+    "a commit; a rollback to s; a write y; a rollback",
+    "a savepoint s; a rollback to s",
+    "a savepoint s; a rollback to s; a disconnect",
+    "a savepoint s; a rollback to s; a begin; a commit",
+    "b begin; a rollback to s; b commit",
+  )
+  expect groups(script, :autocommit) fails BadLine {
+    place: log.Place { file: 0, line: 2 },
+    problem: :no_transaction,
+  }
 }
 
 test "with autocommit, a first commit or rollback takes its connection's earlier statements" {

@@ -35,6 +35,7 @@ pub table Problem | message: LogLine {
   bad_savepoint   | "expected one savepoint name"
   extra_words     | "unexpected words after the statement"
   time_goes_back  | "this is earlier than the connection's previous statement"
+  no_transaction  | "rollback to with no transaction open"
 }
 
 pub data BadLine { place: Place, problem: Problem }

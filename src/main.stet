@@ -22,6 +22,10 @@ const exit_trouble: u8 = 2
 
 data Unreadable { message: LogLine }
 
+fn describe(bad: log.BadLine, log_name: LogLine) -> LogLine {
+  "{log_name}:{bad.place.line}: {bad.problem.message}"
+}
+
 fn read_log(path: Path?, name: LogLine, file: Int, edit collector: log.Collector) {
   // It succeeds only if the log was read to its end, and no line was refused.
   claim if succeeds {
@@ -34,7 +38,7 @@ fn read_log(path: Path?, name: LogLine, file: Int, edit collector: log.Collector
     collector.add_line(line, log.Place { file, line: line_number })
   }) catch e {
     fail match e {
-      log.BadLine(bad) => Unreadable { message: "{name}:{bad.place.line}: {bad.problem.message}" }
+      log.BadLine(bad) => Unreadable { message: describe(bad, name) }
       io.Error(cause) => Unreadable { message: "{name}: {cause.reason}" }
     }
   }
@@ -68,7 +72,7 @@ fn main() -> u8 {
       == if io.with_stdout failed _ { 2 } else if report.lost_updates.is_empty() { 0 } else { 1 }
   }
 
-  claim if read_logs failed _ { result == 2 }
+  claim if read_logs failed _ or grouping.group failed _ { result == 2 }
 
   // Once the logs are read, it never gives a verdict without having written the report.
   claim if result != 2 {
@@ -81,7 +85,17 @@ fn main() -> u8 {
   }
 
   mode: grouping.Mode = if options.autocommit { :autocommit } else { :implicit_begin }
-  reads = Reads(Versions(History(grouping.group(statements, mode))))
+  transactions = grouping.group(statements, mode) catch bad {
+    name: LogLine = if options.logs.get(bad.place.file) is some(operand) {
+      "{operand}"
+    } else {
+      "-"
+    }
+
+    return io.report(exit_trouble, "txlog: {describe(bad, name)}")
+  }
+
+  reads = Reads(Versions(History(transactions)))
   log_names: List<Text> = options.logs.map(operand => operand.text())
   report = Report(reads, options.idle, log_names, options.all)
   io.with_stdout(add => report.write(add)) catch e {
