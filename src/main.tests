@@ -297,6 +297,50 @@ test "a rollback to a savepoint outside a transaction is an error" with scenario
   })
 }
 
+test "a savepoint's name ignores case, and is shown as it was logged" with scenarios {
+  with_tool(() => {
+    input = log_text(
+      "wait 1; a read x; b write x; b commit; a write x; a savepoint SP; a write y;"
+        + "a rollback to sp; a release Sp; a write X; a commit"
+    )
+    expect run_command("--all", input: input) == reported(1, """
+      10 statements in 2 transactions: 2 committed.
+      1 lost update. 0 transactions left open while idle for 30s or more.
+
+      Lost updates
+      ============
+      x: T1 (a) overwrote T2 (b)
+
+                 2027-01-06    T1 (a)                              | T2 (b)
+        -----------------------------------------------------------+----------------
+        line 1   09:00:01.000  read x                              |
+                                 (saw the row from before the log) |
+        line 2   09:00:02.000                                      | write x
+                                                                   |   (overwritten)
+        line 3   09:00:03.000                                      | commit
+        line 4   09:00:04.000  write x                             |
+                                 (without seeing line 2)           |
+        line 10  09:00:10.000  commit                              |
+
+      Transactions
+      ============
+      T1 (a), committed
+        line 1   2027-01-06T09:00:01.000Z  read x  (saw the row from before the log)
+        line 4   2027-01-06T09:00:04.000Z  write x  (committed at line 10)
+        line 5   2027-01-06T09:00:05.000Z  savepoint SP
+        line 6   2027-01-06T09:00:06.000Z  write y  (undone at line 7)
+        line 7   2027-01-06T09:00:07.000Z  rollback to sp
+        line 8   2027-01-06T09:00:08.000Z  release Sp
+        line 9   2027-01-06T09:00:09.000Z  write X  (committed at line 10)
+        line 10  2027-01-06T09:00:10.000Z  commit
+
+      T2 (b), committed
+        line 2  2027-01-06T09:00:02.000Z  write x  (committed at line 3)
+        line 3  2027-01-06T09:00:03.000Z  commit
+      """)
+  })
+}
+
 // The report's lines, without padding, rules or blank lines.
 fn without_layout(output: Str) -> List<Text> {
   output.lines()
