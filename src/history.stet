@@ -187,7 +187,7 @@ pub proof fn released_savepoints_protect_nothing(
 }
 
 // The opposite harm, which would hide a lost update: a committed write is thrown away by a rollback
-// to a savepoint that was set after it.
+// to a savepoint that was set after it, in whatever case its name is spelled.
 pub proof fn writes_before_a_savepoint_are_kept(
   history: History,
   write: Position,
@@ -197,7 +197,7 @@ pub proof fn writes_before_a_savepoint_are_kept(
 ) {
   require write < set < rollback < history.grouping.statements.size
   require history.grouping.owners[set] == history.grouping.owners[write]
-  require history.statement(set).action == :savepoint(name)
+  require savepoints.sets_savepoint(history.statement(set), name)
   require history.statement(rollback).action == :rollback_to(name)
 
   // Nothing in between could have dropped the savepoint.

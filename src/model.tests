@@ -35,16 +35,21 @@ pub table Wait    | nanos: Int {
   second          | 1_000_000_000
 }
 
-pub data Step { client: Client, op: Op, wait: Wait }
+// `is_capital` is how a savepoint's name is spelled, which the database never looks at.
+pub data Step { client: Client, op: Op, wait: Wait, is_capital: Bool = false }
+
+fn Step.spell(self, name: Name) -> Text {
+  if @is_capital { name.name.upper_ascii() } else { name.name }
+}
 
 pub fn Step.statement(self) -> Text {
   match @op {
     :begin => "begin"
     :read(row) => "read {row.name}"
     :write(row) => "write {row.name}"
-    :savepoint(name) => "savepoint {name.name}"
-    :rollback_to(name) => "rollback to {name.name}"
-    :release(name) => "release {name.name}"
+    :savepoint(name) => "savepoint {@spell(name)}"
+    :rollback_to(name) => "rollback to {@spell(name)}"
+    :release(name) => "release {@spell(name)}"
     :commit => "commit"
     :rollback => "rollback"
     :disconnect => "disconnect"
@@ -322,7 +327,8 @@ pub fn busy_steps(seed: Int) -> List<Step> {
       else => :disconnect
     }
 
-    steps.push(Step { client, op, wait: Wait.all[rng.below(Wait.all.size)] })
+    wait = Wait.all[rng.below(Wait.all.size)]
+    steps.push(Step { client, op, wait, is_capital: steps.size % 2 == 0 })
   }
 
   steps

@@ -9,6 +9,13 @@ pub data Replay {
 
 data Savepoint { name: Text, position: Position }
 
+// Names ignore ASCII case, as in SQL.
+pub spec fn is_same_name(a: Str, b: Str) -> Bool { a.lower_ascii() == b.lower_ascii() }
+
+pub spec fn sets_savepoint(statement: Statement, name: Str) -> Bool {
+  statement.action is :savepoint(set) and is_same_name(set, name)
+}
+
 // Whether `rollback` goes back to a savepoint whose name wasn't set between `write` and itself.
 // `positions` are their transaction's statements.
 pub spec fn reaches_past(
