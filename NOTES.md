@@ -13,8 +13,6 @@
   saved later? The spec speaks of one transaction's read and write, so that isn't reported.
 - **What if a savepoint isn't known?** We take it to be older than everything that the log shows of
   its transaction, and warn. So a write that may have been rolled back doesn't count as surviving.
-  But it can hide a lost update, as when `savepoint SP` is followed by `rollback to sp`. Should
-  savepoints' names ignore case, as in SQL?
 - **Should a tie between two logs get a warning?** The log that's named first wins. So if times are
   in whole seconds, `a.log b.log` can show a lost update where `b.log a.log` shows none.
 - **Should a note or a comment that seems to hold another line be refused?** Only LF ends a line. So
@@ -50,7 +48,8 @@
 - A commit, rollback or disconnect with nothing open is a transaction of its own, counted as empty.
 - A `begin` inside a transaction gets a warning, and changes nothing.
 - A connection's name means the same connection in every log, and can be reused after a disconnect.
-- Keywords can be in any case. Connections, rows and savepoints are compared exactly.
+- Keywords and savepoints' names ignore ASCII case, and the names are shown as they were logged.
+  Connections and rows are compared exactly.
 - A pause is listed even if its transaction ended later. One that never ends lasts until the last
   statement of all the logs. Pauses don't change the exit code.
 - A pause is compared with the limit to the nanosecond, and shown rounded down to the microsecond.

@@ -156,7 +156,7 @@ pub proof fn a_rollback_to_undoes_earlier_writes(
     and every between in write..rollback {
       if history.statement(between).connection == history.statement(rollback).connection {
         history.statement(between).action is not :begin | :commit | :rollback | :disconnect
-          and history.statement(between).action != :savepoint(name)
+          and not savepoints.sets_savepoint(history.statement(between), name)
       }
     }
 

@@ -10,7 +10,7 @@ pub data Replay {
 data Savepoint { name: Text, position: Position }
 
 // Names ignore ASCII case, as in SQL.
-pub spec fn is_same_name(a: Str, b: Str) -> Bool { a.lower_ascii() == b.lower_ascii() }
+pub spec fn is_same_name(a: Str, b: Str) -> Bool { a.equals_no_case_ascii(b) }
 
 pub spec fn sets_savepoint(statement: Statement, name: Str) -> Bool {
   statement.action is :savepoint(set) and is_same_name(set, name)
@@ -28,7 +28,7 @@ pub spec fn reaches_past(
     and statements[write].action is :write(_)
     and statements[rollback].action is :rollback_to(name)
     and every between in positions {
-      if write < between < rollback { statements[between].action != :savepoint(name) }
+      if write < between < rollback { not sets_savepoint(statements[between], name) }
     }
 }
 
@@ -56,7 +56,7 @@ spec fn set_after(statements: [Statement], positions: [Position], count: Int) ->
 }
 
 spec fn latest_named(set: [Savepoint], name: Str) -> Int? {
-  set.find_last_where(savepoint => savepoint.name == name)
+  set.find_last_where(savepoint => is_same_name(savepoint.name, name))
 }
 
 // Whether the transaction's statement at index `at` rolls back to before `write`. It does unless a
@@ -73,7 +73,7 @@ pub spec fn undoes(
     and statements[write].action is :write(_)
     and statements[rollback].action is :rollback_to(name)
     and every savepoint in set_after(statements, positions, at) {
-      if savepoint.name == name { savepoint.position < write }
+      if is_same_name(savepoint.name, name) { savepoint.position < write }
     }
 }
 
@@ -82,7 +82,9 @@ pub spec fn names_unknown(statements: [Statement], positions: [Position], at: In
   position = positions.get(at) else return false
   position < statements.size
     and statements[position].action is :rollback_to(name) | :release(name)
-    and every savepoint in set_after(statements, positions, at) { savepoint.name != name }
+    and every savepoint in set_after(statements, positions, at) {
+      not is_same_name(savepoint.name, name)
+    }
 }
 
 // Whether `undone_by` is right about the transaction's first `count` statements: it takes each
@@ -168,12 +170,12 @@ pub fn replay(statements: [Statement], positions: [Position]) -> Replay {
       :write(_) => standing.push(position)
       :savepoint(name) => savepoints.push(Savepoint { name, position })
       :release(name) => {
-        found = savepoints.find_last_where(savepoint => savepoint.name == name)
+        found = savepoints.find_last_where(savepoint => savepoint.name.equals_no_case_ascii(name))
         if found is none { unknown_savepoints.push(position) }
         savepoints.truncate(found else 0)
       }
       :rollback_to(name) => {
-        found = savepoints.find_last_where(savepoint => savepoint.name == name)
+        found = savepoints.find_last_where(savepoint => savepoint.name.equals_no_case_ascii(name))
         if found is none { unknown_savepoints.push(position) }
         savepoints.truncate(if found is some(depth) { depth + 1 } else { 0 })
         since = savepoints.last()?.position else 0

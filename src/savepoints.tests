@@ -33,6 +33,12 @@ test "a name means its latest savepoint, until that's gone" {
     == [(1, 5)]
 }
 
+test "a name ignores ASCII case, and no other" {
+  expect undone("savepoint s; write x; savepoint S; write y; rollback to s") == [(3, 4)]
+  expect undone("savepoint s; write x; savepoint s; release S; rollback to S") == [(1, 4)]
+  expect replayed("savepoint É; release é").unknown_savepoints == [1]
+}
+
 test "an unknown savepoint is older than the log" {
   expect undone("write x; savepoint s; write y; rollback to t") == [(0, 3), (2, 3)]
   expect replayed("savepoint s; rollback to t; release s").unknown_savepoints == [1, 2]

@@ -23,6 +23,11 @@ test "a commit at any other time, or to another row, isn't" {
   expect lost("a read x; b write y; b commit; a write x; a write y; a commit") == ""
 }
 
+test "rows and connections are compared exactly" {
+  expect lost("a read x; b write X; b commit; a write x; a commit") == ""
+  expect lost("a read x; A write x; A commit; a write x; a commit") == "0 [1] 3"
+}
+
 test "both writes have to survive" {
   undoing = each("rollback", "disconnect", "rollback to s")
   expect lost("a read x; b savepoint s; b write x; b {undoing}; b commit; a write x; a commit")
