@@ -341,6 +341,36 @@ test "a savepoint's name ignores case, and is shown as it was logged" with scena
   })
 }
 
+test "a line can end in a lone CR" with scenarios {
+  with_tool(() => {
+    input = "# from an old export\r"
+      + "2027-01-06T09:00:02Z a read x city=Leeds\r"
+      + "2027-01-06T09:00:03Z b write x city=York\r\n"
+      + "2027-01-06T09:00:04Z b commit\n"
+      + "2027-01-06T09:00:05Z a write x city=Hull\r"
+      + "2027-01-06T09:00:06Z a commit\r"
+    expect run_command("", input: input) == reported(1, """
+      5 statements in 2 transactions: 2 committed.
+      1 lost update. 0 transactions left open while idle for 30s or more.
+
+      Lost updates
+      ============
+      x: T1 (a) overwrote T2 (b)
+
+                2027-01-06    T1 (a)                              | T2 (b)
+        ----------------------------------------------------------+------------------
+        line 2  09:00:02.000  read x city=Leeds                   |
+                                (saw the row from before the log) |
+        line 3  09:00:03.000                                      | write x city=York
+                                                                  |   (overwritten)
+        line 4  09:00:04.000                                      | commit
+        line 5  09:00:05.000  write x city=Hull                   |
+                                (without seeing line 3)           |
+        line 6  09:00:06.000  commit                              |
+      """)
+  })
+}
+
 // The report's lines, without padding, rules or blank lines.
 fn without_layout(output: Str) -> List<Text> {
   output.lines()
