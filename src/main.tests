@@ -371,6 +371,42 @@ test "a line can end in a lone CR" with scenarios {
   })
 }
 
+table Content | text: Str {
+  empty       | ""
+  spaces      | "  "
+  comment     | "# a comment"
+  bare        | "2027-01-06T09:00:00Z a begin"
+  noted       | "2027-01-06T09:00:00Z a read x a note"
+}
+
+table Ending | text: Str {
+  lf         | "\n"
+  crlf       | "\r\n"
+  cr         | "\r"
+}
+
+test "every statement is listed at its line, however the lines end" (lines: List<(Content, Ending)>)
+    with scenarios {
+  var input = "", number = 0, places = List<Text>()
+  for (content, ending) in lines {
+    line = content.text + ending.text
+    completes_crlf = input.ends_with("\r") and line == "\n"
+    if not completes_crlf { number += 1 }
+    if content is :bare | :noted { places.push("line {number}") }
+    input += line
+  }
+
+  with_tool(() => {
+    listing = run_command("--all", input: input).stdout.lines()
+    expect listing
+        .filter(row => row.contains("Z  "))
+        .map(row => "{row.cut_text("  2027").0.trim()}")
+      == places
+    expect run_command("", input: input + "cut off").stderr
+      == "txlog: -:{number + 1}: expected a time, a connection and a statement\n"
+  })
+}
+
 // The report's lines, without padding, rules or blank lines.
 fn without_layout(output: Str) -> List<Text> {
   output.lines()
