@@ -15,16 +15,16 @@
   its transaction, and warn. So a write that may have been rolled back doesn't count as surviving.
 - **Should a tie between two logs get a warning?** The log that's named first wins. So if times are
   in whole seconds, `a.log b.log` can show a lost update where `b.log a.log` shows none.
-- **Should a note or a comment that seems to hold another line be refused?** Only LF ends a line. So
-  if lines end in CR alone, or `cat` joins a log that lacks its last LF to another, statements can
-  vanish into a note or a comment, with no warning. Refusing them would refuse some real notes too.
+- **Should a note or a comment that seems to hold another line be refused?** If `cat` joins a log
+  that lacks its last line end to another, a statement can vanish into a note or a comment, with no
+  warning. Refusing them would refuse some real notes too.
 - **Should a note that isn't UTF-8 be accepted?** It's an error, though notes are only shown.
 - **Should a lost update list every write that it missed?** It does, since each is a lost edit. But
   200 connections that race for one row turn a log of 37 MB into a report of 3.6 GB, which takes
   37 seconds. We could list the latest few, and count the rest.
 
 ## Rules that must always hold
-1. Every statement belongs to exactly one transaction, on its own connection.
+1. Every statement belongs to exactly one transaction, on its own connection, however the lines end.
 2. A write that was rolled back, wholly or to a savepoint, never counts as surviving, even if its
    `begin` was before the log. Nor does one whose transaction disconnected or never ended. Under
    `--autocommit`, README.md says when a `begin` is taken to be missing, and what goes unnoticed.

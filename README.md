@@ -47,8 +47,9 @@ update was lost, 1 if one was, and 2 for an error.
 | `--autocommit` | A statement outside `begin` commits at once. Otherwise it starts a transaction. |
 
 ## The log
-Each line is `TIME CONNECTION STATEMENT`, where the time is in RFC 3339. Blank lines, and lines that
-start with `#`, are ignored. Any other line that can't be understood is an error. The statements are:
+Each line is `TIME CONNECTION STATEMENT`, where the time is in RFC 3339. It ends at LF, CRLF or a lone
+CR, even in a note. Blank lines, and lines that start with `#`, are ignored. Any other line that can't
+be understood is an error. The statements are:
 
     read ROW [NOTE]     savepoint NAME                  begin
     write ROW [NOTE]    rollback to [savepoint] NAME    commit
@@ -80,8 +81,8 @@ an overlap instead. NOTES.md has the finer points.
 ## How it's checked
 Proved, for any run that doesn't crash or run out of memory:
 - **Reading.** Blank lines and comments are ignored. Any other line gives one statement, or else an
-  error. After a bad line or a failed read there's no report, and the exit code is 2. Passing each
-  log's lines in, numbering them, and what a line's time and words mean are only tested.
+  error. After a bad line or a failed read there's no report, and the exit code is 2. Splitting each
+  log into lines, numbering them, and what a line's time and words mean are only tested.
 - **Merging.** Each statement is kept once, in time order, with ties in the order of the input. One
   connection's statements are never reordered.
 - **Transactions.** Every statement is in exactly one, on its own connection. A transaction has all

@@ -33,9 +33,12 @@ fn read_log(path: Path?, name: LogLine, file: Int, edit collector: log.Collector
   }
 
   var line_number = 0
-  io.reader_or_stdin(path).each_line(line => {
-    line_number += 1
-    collector.add_line(line, log.Place { file, line: line_number })
+  io.reader_or_stdin(path).each_line(lines => {
+    // The reader ends a line at LF or CRLF, so each CR that's left is a line end of its own.
+    for line in lines.split('\r') {
+      line_number += 1
+      collector.add_line(line, log.Place { file, line: line_number })
+    }
   }) catch e {
     fail match e {
       log.BadLine(bad) => Unreadable { message: describe(bad, name) }

@@ -8,7 +8,7 @@ check() {
   start=$(date +%s)
   code=0
   "$PROGRAM" --all in.log > out || code=$?
-  echo "$1: $(wc -l < in.log) lines took $(( $(date +%s) - start )) s"
+  echo "$1: $(wc -c < in.log) bytes took $(( $(date +%s) - start )) s"
   [ "$code" = 1 ]
   sed -n 2p out | grep -q "^$2 lost update"
 }
@@ -33,3 +33,9 @@ check "one huge transaction" 10,000 '
 check "many open connections" 1 '
   for (n = 0; n < 200000; n++) { say("c" n " read hot") }
   say("c0 write hot"); say("c0 commit"); say("c1 write hot"); say("c1 commit")'
+
+check "lines that end in CR" 1 '
+  ORS = "\r"
+  say("slow read hot")
+  for (n = 0; n < 300000; n++) { say("web write hot n=" n); say("web commit") }
+  say("slow write hot"); say("slow commit")'
