@@ -407,6 +407,15 @@ test "every statement is listed at its line, however the lines end" (lines: List
   })
 }
 
+test "a note needn't be UTF-8, but a row must be" with scenarios {
+  with_tool(() => {
+    outcome = run_command("--all", input: concat(["2027-01-06T09:00:00Z a read x caf", [0xe9]]))
+    expect outcome.exit_code == 0 and outcome.stdout.contains("  read x caf\u{fffd}  (saw ")
+    expect run_command("", input: concat(["2027-01-06T09:00:00Z a read caf", [0xe9]]))
+      == CommandResult { exit_code: 2, stderr: "txlog: -:1: the line isn't UTF-8\n" }
+  })
+}
+
 // The report's lines, without padding, rules or blank lines.
 fn without_layout(output: Str) -> List<Text> {
   output.lines()
