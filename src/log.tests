@@ -68,6 +68,29 @@ test "a comment is ignored even if it isn't UTF-8" {
   expect problem_with(concat(["# caf", [0xe9]])) is none
 }
 
+test "any bytes in a note change nothing but the note" (note: List<u8>) {
+  start = "2027-01-06T09:00:00Z \u{fffd}{each(" read ", "\tWRITE \t")}é\u{fffd}"
+  place = Place { file: 0, line: 1 }
+  bare = parse_line(start, place) else panic("a statement")
+  expect parse_line(concat([start, each(" ", "\t"), note]), place)
+    == Statement { ..bare, note: note.trim().utf8_lossy() }
+}
+
+test "a byte that isn't UTF-8 is an error anywhere else in a statement" {
+  (statement, note) = each(
+    ("read x", ""),
+    ("write x", " a note"),
+    ("savepoint s", ""),
+    ("release savepoint s ", ""),
+    ("rollback to s", ""),
+    ("commit now ", ""),
+  )
+  start = "2027-01-06T09:00:00Z a {statement}"
+  at = each(0..=start.size)
+  expect problem_with(concat([start[..at], [each(0x80, 0xe9, 0xff)], start[at..], note]))
+    == :not_utf8
+}
+
 test "no line is skipped unless it's blank or a comment" (start: Bool, rest: Text) {
   line = if start { "2027-01-06T09:00:00Z a {rest}" } else { rest }
   if problem_with(line) is none and not line.is_blank() and not line.trim().starts_with("#") {
