@@ -18,7 +18,6 @@
 - **Should a note or a comment that seems to hold another line be refused?** If `cat` joins a log
   that lacks its last line end to another, a statement can vanish into a note or a comment, with no
   warning. Refusing them would refuse some real notes too.
-- **Should a note that isn't UTF-8 be accepted?** It's an error, though notes are only shown.
 - **Should a lost update list every write that it missed?** It does, since each is a lost edit. But
   200 connections that race for one row turn a log of 37 MB into a report of 3.6 GB, which takes
   37 seconds. We could list the latest few, and count the rest.

@@ -56,10 +56,12 @@ be understood is an error. The statements are:
                         release [savepoint] NAME        rollback
                                                         disconnect
 
-A connection, a row and a name are one word each. A note is any text, such as the value, and is only
-shown. Log each statement once it has succeeded, with the time that it finished. Statements are
-merged by time, and ties keep the order of the input. One connection's times can't go back, so name
-rotated logs oldest first.
+A connection, a row and a name are one word each. A note is any bytes, such as the value, and is only
+shown, with U+FFFD in place of what isn't UTF-8. The rest of a statement has to be UTF-8.
+
+Log each statement once it has succeeded, with the time that it finished. Statements are merged by
+time, and ties keep the order of the input. One connection's times can't go back, so name rotated
+logs oldest first.
 
 ### A log that starts inside a transaction
 With `--autocommit`, a rotated log may lack a transaction's `begin`. So take a connection's first

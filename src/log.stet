@@ -92,6 +92,17 @@ fn parse_time(stamp: Str) -> time.Timestamp {
   time.Timestamp.from_stand_in((next_second - 1, 999_999_999)) else fail Problem.bad_time
 }
 
+// Puts U+FFFD in place of what isn't UTF-8 in a trimmed line's note. Such bytes are refused
+// anywhere else, since replacing them could make two names the same.
+fn repair_note(line: [u8]) -> Text {
+  text = line.utf8_lossy()
+  (_, after_stamp) = cut_word(text)
+  (_, statement) = cut_word(after_stamp)
+  (_, note) = parse_action(statement) catch _ { fail Problem.not_utf8 }
+  if not line.starts_with(text.bytes[..text.size - note.size]) { fail Problem.not_utf8 }
+  text
+}
+
 spec fn is_blank_or_comment(line: [u8]) -> Bool { line.trim().first() is none | some('#') }
 
 fn parse_line(line: [u8], place: Place) -> Statement? {
@@ -102,7 +113,7 @@ fn parse_line(line: [u8], place: Place) -> Statement? {
   trimmed = line.trim()
   if trimmed.is_empty() or trimmed.starts_with("#") { return none }
 
-  text = trimmed.utf8() else fail Problem.not_utf8
+  text = trimmed.utf8() else repair_note(trimmed)[..]  // Slicing saves copying a valid line.
   (stamp, after_stamp) = cut_word(text)
   (connection, rest) = cut_word(after_stamp)
   if rest.is_empty() { fail Problem.too_short }
