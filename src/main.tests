@@ -416,6 +416,143 @@ test "a note needn't be UTF-8, but a row must be" with scenarios {
   })
 }
 
+// Each of these connections commits a write between a's read and a's write.
+fn race_log(writers: [Str]) -> Text {
+  var script = "wait 1; a begin; a read x;"
+  for index, writer in writers { script += "{writer} write x n={index + 1};" }
+  log_text("{script} a write x n=0; a commit")
+}
+
+const eight_writers: [Str] = ["b-with-a-long-name", "c", "d", "e", "f", "g", "h", "i"]
+
+test "a timeline lists only the latest five of the other writes" with scenarios {
+  with_tool(() => {
+    expect run_command("--autocommit", input: race_log(eight_writers)) == reported(1, """
+      12 statements in 9 transactions: 9 committed.
+      1 lost update. 0 transactions left open while idle for 30s or more.
+
+      Lost updates
+      ============
+      x: T1 (a) overwrote T9 (i)
+
+                 2027-01-06    T1 (a)                              | T9 (i)
+        -----------------------------------------------------------+----------------
+        line 2   09:00:02.000  read x                              |
+                                 (saw the row from before the log) |
+        line 10  09:00:10.000                                      | write x n=8
+                                                                   |   (overwritten)
+        line 11  09:00:11.000  write x n=0                         |
+                                 (without seeing line 10)          |
+        line 12  09:00:12.000  commit                              |
+
+        These writes were also committed after the read, and never seen:
+        line 5  T4 (d)  write x n=3
+        line 6  T5 (e)  write x n=4
+        line 7  T6 (f)  write x n=5
+        line 8  T7 (g)  write x n=6
+        line 9  T8 (h)  write x n=7
+        and 2 earlier (see --all)
+      """)
+    expect run_command("--autocommit", input: race_log(List.filled(1200, "b"))).stdout
+      .ends_with("write x n=1199\n  and 1,194 earlier (see --all)\n")
+  })
+}
+
+test "a list of five writes is whole" with scenarios {
+  with_tool(() => {
+    input = race_log(["b", "c", "d", "e", "f", "g"])
+    expect run_command("--autocommit", input: input) == reported(1, """
+      10 statements in 7 transactions: 7 committed.
+      1 lost update. 0 transactions left open while idle for 30s or more.
+
+      Lost updates
+      ============
+      x: T1 (a) overwrote T7 (g)
+
+                 2027-01-06    T1 (a)                              | T7 (g)
+        -----------------------------------------------------------+----------------
+        line 2   09:00:02.000  read x                              |
+                                 (saw the row from before the log) |
+        line 8   09:00:08.000                                      | write x n=6
+                                                                   |   (overwritten)
+        line 9   09:00:09.000  write x n=0                         |
+                                 (without seeing line 8)           |
+        line 10  09:00:10.000  commit                              |
+
+        These writes were also committed after the read, and never seen:
+        line 3  T2 (b)  write x n=1
+        line 4  T3 (c)  write x n=2
+        line 5  T4 (d)  write x n=3
+        line 6  T5 (e)  write x n=4
+        line 7  T6 (f)  write x n=5
+      """)
+  })
+}
+
+test "--all lists every write that was missed" with scenarios {
+  with_tool(() => {
+    expect run_command("--autocommit --all", input: race_log(eight_writers)) == reported(1, """
+      12 statements in 9 transactions: 9 committed.
+      1 lost update. 0 transactions left open while idle for 30s or more.
+
+      Lost updates
+      ============
+      x: T1 (a) overwrote T9 (i)
+
+                 2027-01-06    T1 (a)                              | T9 (i)
+        -----------------------------------------------------------+----------------
+        line 2   09:00:02.000  read x                              |
+                                 (saw the row from before the log) |
+        line 10  09:00:10.000                                      | write x n=8
+                                                                   |   (overwritten)
+        line 11  09:00:11.000  write x n=0                         |
+                                 (without seeing line 10)          |
+        line 12  09:00:12.000  commit                              |
+
+        These writes were also committed after the read, and never seen:
+        line 3  T2 (b-with-a-long-name)  write x n=1
+        line 4  T3 (c)                   write x n=2
+        line 5  T4 (d)                   write x n=3
+        line 6  T5 (e)                   write x n=4
+        line 7  T6 (f)                   write x n=5
+        line 8  T7 (g)                   write x n=6
+        line 9  T8 (h)                   write x n=7
+
+      Transactions
+      ============
+      T1 (a), committed
+        line 1   2027-01-06T09:00:01.000Z  begin
+        line 2   2027-01-06T09:00:02.000Z  read x  (saw the row from before the log)
+        line 11  2027-01-06T09:00:11.000Z  write x n=0  (committed at line 12)
+        line 12  2027-01-06T09:00:12.000Z  commit
+
+      T2 (b-with-a-long-name), committed
+        line 3  2027-01-06T09:00:03.000Z  write x n=1  (committed at line 3)
+
+      T3 (c), committed
+        line 4  2027-01-06T09:00:04.000Z  write x n=2  (committed at line 4)
+
+      T4 (d), committed
+        line 5  2027-01-06T09:00:05.000Z  write x n=3  (committed at line 5)
+
+      T5 (e), committed
+        line 6  2027-01-06T09:00:06.000Z  write x n=4  (committed at line 6)
+
+      T6 (f), committed
+        line 7  2027-01-06T09:00:07.000Z  write x n=5  (committed at line 7)
+
+      T7 (g), committed
+        line 8  2027-01-06T09:00:08.000Z  write x n=6  (committed at line 8)
+
+      T8 (h), committed
+        line 9  2027-01-06T09:00:09.000Z  write x n=7  (committed at line 9)
+
+      T9 (i), committed
+        line 10  2027-01-06T09:00:10.000Z  write x n=8  (committed at line 10)
+      """)
+  })
+}
+
 // The report's lines, without padding, rules or blank lines.
 fn without_layout(output: Str) -> List<Text> {
   output.lines()
