@@ -23,7 +23,7 @@ pub fn Expected.lines(self, lists_all: Bool) -> List<Text> {
   if not @database.stray_rollbacks.is_empty() { return [] }
   lost = @database.observed.lost.keys().sorted()
   @summary()
-    + section("Lost updates", lost.flat_map(at => @lost_update(at)))
+    + section("Lost updates", lost.flat_map(at => @lost_update(at, lists_all)))
     + section("Open while idle", @pauses())
     + section("Warnings", @warnings())
     + section(
@@ -115,7 +115,7 @@ fn Expected.cells(self, write: Write, remark: Text, at: Int) -> List<Text> {
   if @database.observed.committed_at[write.at] == at { [@statement(at)] } else { [] }
 }
 
-fn Expected.lost_update(self, write: Int) -> List<Text> {
+fn Expected.lost_update(self, write: Int, lists_all: Bool) -> List<Text> {
   ours = @committed_write(write)
   earlier = ours.unseen[..ours.unseen.size - 1]
   theirs = @committed_write(ours.unseen[earlier.size])
@@ -132,10 +132,13 @@ fn Expected.lost_update(self, write: Int) -> List<Text> {
     }
   }
 
-  lines + section(
-    "These writes were also committed after the read, and never seen:",
-    earlier.map(at => "{@place(at)} {@owner(at)} {@statement(at)}"),
-  )
+  var list: List<Text> = earlier.map(at => "{@place(at)} {@owner(at)} {@statement(at)}")
+  if not lists_all and list.size > 5 {
+    list = list.split_off(list.size - 5)
+    list.push("and {(earlier.size - 5).with_commas()} earlier (see --all)")
+  }
+
+  lines + section("These writes were also committed after the read, and never seen:", list)
 }
 
 fn Expected.pauses(self) -> List<Text> {

@@ -2,7 +2,7 @@
 import server/scenarios { CommandResult, run_command, write_file }
 import ./expected { Expected, log_name }
 import ./helpers { log_text }
-import ./model { Layout, Run, busy_steps, idle_limit }
+import ./model { Layout, Op, Run, Step, busy_steps, idle_limit }
 
 fn with_tool(scene: fn()) {
   files: [(Str, [u8])] = [
@@ -609,5 +609,24 @@ test "prints what the toy database did, for busy logs" with scenarios {
     } else {
       not printed.contains("no begin")
     }
+  })
+}
+
+fn steps_of_a(ops: [Op]) -> List<Step> { ops.map(op => Step { client: :a, op, wait: :no_time }) }
+
+test "prints what the toy database did, when one update misses many writes" with scenarios {
+  autocommit = each(false, true)
+  with_tool(() => {
+    var printed = ""
+    for length in 0..120 {
+      others = busy_steps(length)[..length].filter(step => step.client is not :a)
+      steps = steps_of_a([:begin, :read(:x)]) + others + steps_of_a([:write(:x), :commit])
+      run = Run { steps, layout: Layout.all[length % 3], autocommit }
+      short = checked_report(run, lists_all: false)
+      expect short.lines()[..2] == checked_report(run, lists_all: true).lines()[..2]
+      printed += short
+    }
+
+    expect printed.contains("  and 1 earlier") and printed.contains("  and 4 earlier")
   })
 }

@@ -39,3 +39,18 @@ check "lines that end in CR" 1 '
   say("slow read hot")
   for (n = 0; n < 300000; n++) { say("web write hot n=" n); say("web commit") }
   say("slow write hot"); say("slow commit")'
+
+# However many connections race for a row, each lost update takes a few lines of the report.
+awk 'function say(text) { print "2027-01-06T09:00:00Z", text } BEGIN {
+  for (round = 0; round < 200; round++) {
+    for (n = 0; n < 200; n++) { say("c" n " read hot") }
+    for (n = 0; n < 200; n++) { say("c" n " write hot"); say("c" n " commit") }
+  }
+}' > in.log
+code=0
+"$PROGRAM" in.log > out || code=$?
+echo "a race: $(wc -l < out) lines of report"
+[ "$code" = 1 ]
+sed -n 2p out | grep -q '^39,800 lost updates'
+[ "$(grep -c ' overwrote ' out)" = 39800 ]
+[ "$(wc -l < out)" -le $((39800 * 25)) ]
