@@ -18,9 +18,6 @@
 - **Should a note or a comment that seems to hold another line be refused?** If `cat` joins a log
   that lacks its last line end to another, a statement can vanish into a note or a comment, with no
   warning. Refusing them would refuse some real notes too.
-- **Should a lost update list every write that it missed?** It does, since each is a lost edit. But
-  200 connections that race for one row turn a log of 37 MB into a report of 3.6 GB, which takes
-  37 seconds. We could list the latest few, and count the rest.
 
 ## Rules that must always hold
 1. Every statement belongs to exactly one transaction, on its own connection, however the lines end.
@@ -34,6 +31,7 @@
 5. No lost update is missed: a surviving write that rests on such a stale read is always reported.
 6. A transaction that sat open and idle for the limit or longer is always listed.
 7. A line that can't be understood is never skipped. There's an error that names it, and no report.
+8. Shortening a list changes no count and no exit code.
 
 ## Other rules
 - Any committed write counts as changing its row, even if its note is the same as before.

@@ -42,7 +42,7 @@ update was lost, 1 if one was, and 2 for an error.
 
 | Option | Effect |
 |-|-|
-| `--all` | Also lists every transaction, with what each read saw and what became of each write. |
+| `--all` | Also lists every transaction, with what each read saw and what became of each write, and shortens no list. |
 | `--idle TIME` | Lists pauses of this long or longer in an open transaction. It's `30s` by default. |
 | `--autocommit` | A statement outside `begin` commits at once. Otherwise it starts a transaction. |
 
@@ -80,6 +80,9 @@ committed, without having read the new data. Both writes have to survive. Reads 
 latest commit (read committed). If the other commit comes only after the write, there's a warning of
 an overlap instead. NOTES.md has the finer points.
 
+Every lost update gets a timeline, which shows the last write that it overwrote. Any others that it
+missed are listed below that: the latest five and a count of the rest, or with `--all`, every one.
+
 ## How it's checked
 Proved, for any run that doesn't crash or run out of memory:
 - **Reading.** Blank lines and comments are ignored. Any other line gives one statement, or else an
@@ -115,5 +118,5 @@ line of the report and the exit code with what happened there. Those logs come i
 have ties and times to the nanosecond. Padding, wrapping, escaping, dates and error messages have
 smaller tests of their own.
 
-The whole log is held in memory: 3 million lines took 2 seconds and 800 MB. Each lost update lists
-every write that it missed, so the report can outgrow the log if many transactions race for one row.
+The whole log is held in memory: 3 million lines took 2 seconds and 800 MB. If many transactions
+race for one row, the report can still outgrow the log, and with `--all` it can be far larger.

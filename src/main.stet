@@ -12,7 +12,7 @@ data Options {
   logs: List<cli.FileOrDash>,  // the logs to merge, or standard input if there are none
   autocommit: Bool,            // a statement outside `begin` commits at once
   idle: Duration = 30s,        // list transactions that were open and idle for this long
-  all: Bool,                   // list every transaction, and what each read saw
+  all: Bool,                   // list every transaction, what each read saw, and every missed write
 }
 
 Options is cli.Cli { logs as "LOG" }

@@ -453,7 +453,7 @@ test "a timeline lists only the latest five of the other writes" with scenarios 
         line 9  T8 (h)  write x n=7
         and 2 earlier (see --all)
       """)
-    expect run_command("--autocommit", input: race_log(List.filled(1200, "b"))).stdout
+    expect run_command("--autocommit --idle 1h", input: race_log(List.filled(1200, "b"))).stdout
       .ends_with("write x n=1199\n  and 1,194 earlier (see --all)\n")
   })
 }
@@ -619,7 +619,9 @@ test "prints what the toy database did, when one update misses many writes" with
   with_tool(() => {
     var printed = ""
     for length in 0..120 {
-      others = busy_steps(length)[..length].filter(step => step.client is not :a)
+      others = (busy_steps(length) + busy_steps(length + 1)[..length]).filter(
+        step => step.client is not :a
+      )
       steps = steps_of_a([:begin, :read(:x)]) + others + steps_of_a([:write(:x), :commit])
       run = Run { steps, layout: Layout.all[length % 3], autocommit }
       short = checked_report(run, lists_all: false)

@@ -14,6 +14,9 @@ import ./updates {
 }
 import ./versions { Version }
 
+// How many writes are listed under a timeline, unless all are asked for.
+const max_listed_writes = 5
+
 pub type Report {
   pub readonly reads: Reads,
   updates: List<Update>,
@@ -21,7 +24,7 @@ pub type Report {
   long_pauses: List<Pause>,
   pub readonly idle_limit: Duration,
   log_names: List<Text>,
-  lists_all: Bool,  // Whether to list every transaction.
+  lists_all: Bool,  // Whether to list every transaction, and every write that an update missed.
 }
   // It has all that there is to find in its log, and nothing else.
   claim every update: Update {
@@ -288,9 +291,15 @@ fn Report.lost_update(self, update: Update) -> Text {
   earlier = overwritten[..overwritten.size - 1]
   if not earlier.is_empty() {
     text += "\n  These writes were also committed after the read, and never seen:\n"
-    text += indented_table(earlier.map(version => {
+    listed = if @lists_all { earlier } else { earlier.last_items(max_listed_writes) }
+    text += indented_table(listed.map(version => {
       [@place(version.write), @owner(version.write), @statement_text(version.write)]
     }))
+
+    left_out = earlier.size - listed.size
+    if left_out > 0 {
+      text += "  and {left_out.with_commas()} earlier (see --all)\n"
+    }
   }
 
   text
