@@ -1,23 +1,9 @@
 # Notes
 
 ## Open questions about the spec
-- **What does a log look like?** The spec gives no format, so README.md defines one.
-- **When does a transaction start?** The spec names no `begin`, so one starts with any statement on
-  a connection that has none open. `--autocommit` is for drivers that work the other way.
-- **Which isolation level?** We assume read committed. Under snapshots, a repeated read sees older
-  data than we say, and so can hide a lost update.
-- **What if the other commit comes after the write, but before that write's own commit?** An edit
-  is overwritten, but the spec rules out calling it a lost update. If the writer had read the
-  row, it gets a warning, which doesn't change the exit code.
-- **What if the read and the write are in different transactions,** as when a form is loaded and
-  saved later? The spec speaks of one transaction's read and write, so that isn't reported.
-- **What if a savepoint isn't known?** We take it to be older than everything that the log shows of
-  its transaction, and warn. So a write that may have been rolled back doesn't count as surviving.
-- **Should a tie between two logs get a warning?** The log that's named first wins. So if times are
-  in whole seconds, `a.log b.log` can show a lost update where `b.log a.log` shows none.
-- **Should a note or a comment that seems to hold another line be refused?** If `cat` joins a log
-  that lacks its last line end to another, a statement can vanish into a note or a comment, with no
-  warning. Refusing them would refuse some real notes too.
+- **Under `--autocommit`, what if a transaction that began before the log sends a second `begin`?**
+  The log then has `write x`, `begin`, `rollback`, as it would for a write that committed at once.
+  The `begin` comes first, so the write survives, with no warning, though the rollback undid it.
 
 ## Rules that must always hold
 1. Every statement belongs to exactly one transaction, on its own connection, however the lines end.
@@ -34,6 +20,17 @@
 8. Shortening a list changes no count and no exit code.
 
 ## Other rules
+- The log's format is the one in README.md. Only a line end ends a note or a comment, even if it
+  seems to hold another statement.
+- Without `--autocommit`, any statement starts a transaction on a connection that has none open.
+- Isolation is taken to be read committed. Under snapshots, a repeated read sees older data than we
+  say, and so can hide a lost update.
+- A read and a write in different transactions aren't a lost update.
+- Nor is it one if the other commit comes after the write, but before that write's own commit. If the
+  writer had read the row, that gets a warning of an overlap, which doesn't change the exit code.
+- A savepoint that isn't known gets a warning, and is taken to be older than everything that the log
+  shows of its transaction. So a write that may have been rolled back doesn't count as surviving.
+- In a tie, the log that's named first wins, with no warning.
 - Any committed write counts as changing its row, even if its note is the same as before.
 - A write with no earlier read of the row in its transaction is never a lost update.
 - A transaction has at most one lost update for each row, at its last surviving write to it.
@@ -51,4 +48,5 @@
   statement of all the logs. Pauses don't change the exit code.
 - A pause is compared with the limit to the nanosecond, and shown rounded down to the microsecond.
 - A leap second counts as the last nanosecond before it, so the statements in it are ties.
+- A line that can't be read is named ahead of any `rollback to` with no transaction open.
 - Transactions are numbered in the order that they started, and times are shown in UTC.

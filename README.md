@@ -60,8 +60,12 @@ A connection, a row and a name are one word each. A note is any bytes, such as t
 shown, with U+FFFD in place of what isn't UTF-8. The rest of a statement has to be UTF-8.
 
 Log each statement once it has succeeded, with the time that it finished. Statements are merged by
-time, and ties keep the order of the input. One connection's times can't go back, so name rotated
-logs oldest first.
+time, and ties keep the order of the input, so the log that's named first wins. With coarse times,
+such as whole seconds, that can change the verdict, and there's no warning. One connection's times
+can't go back, so name rotated logs oldest first.
+
+Name each log, rather than joining them with `cat`. Only a line end ends a note or a comment, so
+joining a log that lacks its last line end to another can hide a statement.
 
 ### A log that starts inside a transaction
 With `--autocommit`, a rotated log may lack a transaction's `begin`. So take a connection's first
