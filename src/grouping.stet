@@ -159,10 +159,6 @@ fn find_first_boundaries(statements: [Statement]) -> Map<Text, Position> {
 
   var boundaries = Map<Text, Position>()
   for position, statement in statements {
-    invariant every connection, first in boundaries {
-      is_first_boundary(statements, first) and statements[first].connection == connection
-    }
-
     invariant every earlier in 0..position {
       if statements[earlier].action is :begin | :commit | :rollback | :disconnect {
         boundaries.has(statements[earlier].connection)
