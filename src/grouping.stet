@@ -111,7 +111,7 @@ spec fn began_before_log(statements: [Statement], position: Position) -> Bool {
 
 // Under autocommit, a statement outside `begin` is a whole transaction, unless that `begin` is
 // taken to be older than the log. Nothing else commits without a `commit`.
-pub spec fn follows_mode(transaction: Transaction, statements: [Statement], mode: Mode) -> Bool {
+spec fn follows_mode(transaction: Transaction, statements: [Statement], mode: Mode) -> Bool {
   first = transaction.positions.first() else return false
   last = transaction.positions.last() else return false
   if max(first, last) >= statements.size { return false }

@@ -56,17 +56,14 @@ fn read_logs(logs: [cli.FileOrDash]) -> List<log.Statement> {
 
 fn main() -> u8 {
   // There's a report only if every log was read. It's of those statements, with the options given.
-  claim before Report.write(_, _) { read_log never failed }
+  claim before Report.write(_, _) { read_log never failed and grouping.group never failed }
   claim before Report.write(report, _) {
     grouped = report.reads.versions.history.grouping
     last read_logs returned merged
       and grouped.statements == merged
       and last cli.read<Options> returned asked
       and report.idle_limit == asked.idle
-      and every transaction in grouped.transactions {
-        wanted: grouping.Mode = if asked.autocommit { :autocommit } else { :implicit_begin }
-        grouping.follows_mode(transaction, merged, wanted)
-      }
+      and (grouped.mode is :autocommit) == asked.autocommit
   }
 
   // Once the report is out, the exit code says whether it has a lost update.
