@@ -1,9 +1,9 @@
 # Notes
 
 ## Open questions about the spec
-- **Under `--autocommit`, what if a transaction that began before the log sends a second `begin`?**
-  The log then has `write x`, `begin`, `rollback`, as it would for a write that committed at once.
-  The `begin` comes first, so the write survives, with no warning, though the rollback undid it.
+- **Under `--fields`, what if a later read's note shows another value, and no commit in the log set it?**
+  Something outside the log changed the field. Only commits count as repairs, so the entry still ends
+  `unchanged since`.
 
 ## Rules that must always hold
 1. Every statement belongs to exactly one transaction, on its own connection, however the lines end.
@@ -18,6 +18,11 @@
 6. A transaction that sat open and idle for the limit or longer is always listed.
 7. A line that can't be understood is never skipped. There's an error that names it, and no report.
 8. Shortening a list changes no count and no exit code.
+9. The report never says that an update lost no edit, or that a field is unchanged since, unless the
+   notes show it.
+10. A write that didn't survive never supplies a field's value, or counts as a repair.
+11. `--fields` only adds its summary line and its section. The rest of the report and the exit code are
+    the same without it.
 
 ## Other rules
 - The log's format is the one in README.md. Only a line end ends a note or a comment, even if it
@@ -50,3 +55,9 @@
 - A leap second counts as the last nanosecond before it, so the statements in it are ties.
 - A line that can't be read is named ahead of any `rollback to` with no transaction open.
 - Transactions are numbered in the order that they started, and times are shown in UTC.
+- Under `--fields`, a backslash outside quotes is an ordinary character, and a value can be empty.
+- White space at either end of a note, even a form feed, isn't part of it, and so isn't in a field.
+- A blank commit is blank for every field, even one that another of its writes names.
+- The first missed commit to set a field counts as changing it, whatever an earlier commit had set.
+- Commits are taken in the order that they were committed, so a repair's write can be logged before the
+  lost update's own.
