@@ -20,7 +20,7 @@ pub data Statement {
   time: time.Timestamp,
   connection: Text,
   action: Action,
-  note: Text = "",  // What follows the row of a read or a write. It's only shown, never compared.
+  note: List<u8> = [],  // What follows the row of a read or a write. It needn't be UTF-8.
 }
 
 // Its exact time, in nanoseconds since 1970.
@@ -118,7 +118,10 @@ fn parse_line(line: [u8], place: Place) -> Statement? {
   (connection, rest) = cut_word(after_stamp)
   if rest.is_empty() { fail Problem.too_short }
   logged_at = parse_time(stamp)
-  (action, note) = parse_action(rest)
+  (action, repaired_note) = parse_action(rest)
+
+  // Notes are compared byte for byte, so this comes from the line. The two agree up to the note.
+  note = trimmed[text.size - repaired_note.size..]
   Statement { place, time: logged_at, connection, action, note }
 }
 

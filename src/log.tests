@@ -73,7 +73,7 @@ test "any bytes in a note change nothing but the note" (note: List<u8>) {
   place = Place { file: 0, line: 1 }
   bare = parse_line(start, place) else panic("a statement")
   expect parse_line(concat([start, each(" ", "\t"), note]), place)
-    == Statement { ..bare, note: note.trim().utf8_lossy() }
+    == Statement { ..bare, note: note.trim() }
 }
 
 test "a byte that isn't UTF-8 is an error anywhere else in a statement" {

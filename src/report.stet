@@ -113,7 +113,7 @@ fn Report.owner(self, position: Position) -> Text {
 
 fn Report.statement_text(self, position: Position) -> Text {
   statement = @history().statement(position)
-  printable("{statement.action.text()} {statement.note}".trim_end())
+  printable("{statement.action.text()} {statement.note.utf8_lossy()}".trim_end())
 }
 
 // A commit, rollback or disconnect with nothing to end isn't counted with the real ones.
