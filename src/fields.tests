@@ -1,0 +1,71 @@
+fn shown(note: Str) -> Text {
+  fields_of(note).map((name, value) => "{name.utf8_lossy()}:{value.utf8_lossy()}").join("|")
+}
+
+test "spaces and tabs split a note, and a field is split at its first =" {
+  expect shown("a=1 \t b=2=3\tc=") == "a:1|b:2=3|c:"
+  expect shown("a=1\u{c}b=2\u{a0}c=3") == "a:1\u{c}b=2\u{a0}c=3"
+}
+
+test "other words are ignored" {
+  expect shown(`sold =1 "a"=2 "b=3" c"="4 d=5`) == "d:5"
+  expect shown("") == ""
+}
+
+test "quotes keep a word together, and stay in its value" {
+  expect shown(`a="x b=1" c=y" "z`) == `a:"x b=1"|c:y" "z`
+}
+
+test "a backslash escapes only between quotes" {
+  expect shown(`a="x\" b=1" c="\\" d=2`) == `a:"x\" b=1"|c:"\\"|d:2`
+  expect shown(`a=x\ b=\"y z"`) == `a:x\|b:\"y z"`
+}
+
+test "a note with an unclosed quote has no fields" {
+  expect shown(each(`a=1 b="x`, `a=1 b="x\"`, `a=1 b="x\`, `a=1 "`)) == ""
+}
+
+test "the last mention gives the value, and names are compared exactly" {
+  expect shown("a=1 A=2 a=3") == "a:3|A:2"
+  expect fields_of(concat([[0xe8], "=1 ", [0xe9], "=2"])).size == 2
+}
+
+// Takes one word at a time, and jumps over each quoted part.
+fn plain_fields(note: [u8]) -> Map<List<u8>, List<u8>> {
+  var fields = Map<List<u8>, List<u8>>(), at = 0
+  while at < note.size {
+    start = at
+    while at < note.size and note[at] is not ' ' | '\t' {
+      if note[at] == '"' {
+        at += 1
+        while at < note.size and note[at] != '"' {
+          at += if note[at] == '\\' { 2 } else { 1 }
+        }
+
+        if at >= note.size { return Map() }
+      }
+
+      at += 1
+    }
+
+    word = note[start..at]
+    if word.find_where(byte => byte is '=' | '"') is some(cut) and cut > 0 and word[cut] == '=' {
+      fields[word[..cut]] = word[cut + 1..]
+    }
+
+    at += 1
+  }
+
+  fields
+}
+
+test "agrees with a plain reader on every short note" {
+  alphabet: List<u8> = ['a', 0xff, '=', '"', '\\', ' ', '\t']
+  size = each(0..=7)
+  for number in 0..alphabet.size.pow(size) {
+    note = List.filled_by(size, at => alphabet[number / alphabet.size.pow(at) % alphabet.size])
+    found = fields_of(note)
+    plain = plain_fields(note)
+    expect found.size == plain.size and plain.all((name, value) => found.get(name) == value[..])
+  }
+}
