@@ -33,3 +33,12 @@ pub fn Commits.first_blank_from(self, position: Int) -> Version? {
 pub fn Commits.has_blank_in(self, start: Int, end: Int) -> Bool {
   @first_blank_from(start) is some(blank) and blank.commit < end
 }
+
+// The field's value just before `position`. It's none if no commit had set it, or if a blank one
+// may have done so last.
+pub fn Commits.value_before(self, name: [u8], position: Int) -> [u8]? {
+  from self
+
+  latest = try @trails.get(name)?.latest_before(position)
+  if @has_blank_in(latest.version.commit, position) { none } else { latest.value }
+}

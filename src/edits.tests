@@ -1,0 +1,86 @@
+import ./helpers { history_of }
+import ./updates { find_lost_updates, find_updates }
+import ./versions { Versions }
+
+fn shown(mention: Mention) -> Text { "{mention.value.utf8_lossy()}@{mention.version.write}" }
+
+// The findings, with each entry as "NAME KIND WAS LOST@POSITION WROTE@POSITION SEQUEL".
+fn found(script: Str) -> Text {
+  reads = Reads(Versions(history_of(script)))
+  lost_updates = find_lost_updates(reads, find_updates(reads))
+  find_lost_edits(reads, lost_updates)
+    .map(finding => match finding {
+      :unsure => "unsure"
+      :no_edit => "no edit"
+      :entries(entries) => entries.map(entry => describe(entry)).join(", ")
+    })
+    .join("; ")
+}
+
+fn describe(entry: Entry) -> Text {
+  was = entry.was?.utf8_lossy() else "?"
+  sequel = match entry.sequel {
+    :unchanged => "unchanged"
+    :restored(write) => "restored@{write}"
+    :changed(write) => "changed@{write}"
+    :unknown_from(write) => "unknown@{write}"
+  }
+
+  values = "{was} {shown(entry.lost)} {shown(entry.wrote)}"
+  "{entry.name.utf8_lossy()} {entry.kind.name} {values} {sequel}"
+}
+
+fn race(seen: Str, theirs: Str, ours: Str) -> Text {
+  "a read x {seen}; b write x {theirs}; b commit; a write x {ours}; a commit"
+}
+
+test "an entry's kind depends on which values are equal" {
+  expect found(race("n=1", "n=2", "n=1")) == "n put_back 1 2@1 1@3 unchanged"
+  expect found(race("n=1", "n=2", "n=3")) == "n clash 1 2@1 3@3 unchanged"
+  expect found(race("n=10", "n=9", "n=9")) == "n clash 10 9@1 9@3 unchanged"
+  expect found(race("", "n=2", "n=3")) == "n unsure ? 2@1 3@3 unchanged"
+}
+
+test "no edit is lost if the missed commits changed nothing that the update set" {
+  expect found(race("n=1", "n=1", "n=2")) == "no edit"
+  expect found(race("", "m=1", "n=2")) == "no edit"
+  expect found(race("n=1", "n=2; b commit; b write x n=1", "n=3")) == "no edit"
+}
+
+test "it's unsure if the notes don't show that" {
+  expect found(race("", "n=2", "n=2")) == "unsure"
+  expect found(race("n=1", "n=2; b write x", "n=1")) == "unsure"
+  expect found(race("n=1", "n=2", "n=1; a write x")) == "unsure"
+  expect found(race("n=1", "n=1", "n=2; c write x n=3; c commit")) == "unsure"
+}
+
+test "an earlier commit gives what the read's note doesn't" {
+  start = "c write x n=1; c commit"
+  expect found("{start}; {race("m=5", "n=2", "n=1")}") == "n put_back 1 2@3 1@5 unchanged"
+  expect found("{start}; {race("n=7", "n=2", "n=1")}") == "n clash 7 2@3 1@5 unchanged"
+  expect found("c write x; {start}; {race("", "n=2", "n=1")}") == "n unsure ? 2@4 1@6 unchanged"
+}
+
+test "a read of the transaction's own write gives no value" {
+  start = "c write x n=1; c commit; a savepoint s; a write x n=7"
+  expect found("{start}; {race("n=7; a rollback to s", "n=2", "n=1")}")
+    == "n put_back 1 2@6 1@8 unchanged"
+}
+
+test "the first later commit that may have changed the field ends the entry" {
+  (later, sequel) = each(
+    ("n=1 m=2; c commit", "unchanged"),
+    ("n=2; c rollback", "unchanged"),
+    ("n=1; c commit; c write x n=2; c commit; c write x; c commit", "restored@7"),
+    ("n=3; c commit; c write x n=2; c commit", "changed@5"),
+    ("n=2; c write x; c write x; c commit", "unknown@6"),
+  )
+  expect found("{race("n=1", "n=2", "n=1")}; c write x {later}") == "n put_back 1 2@1 1@3 {sequel}"
+}
+
+test "entries are in the byte order of their names" {
+  expect found(race("", "é=1 b=1 ab=1 a=1 B=1", "b=2 é=2 a=2 B=2 ab=2"))
+      .split(',')
+      .map(entry => "{entry.trim().cut(' ').0}")
+    == ["B", "a", "ab", "b", "é"]
+}
