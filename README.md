@@ -43,6 +43,7 @@ update was lost, 1 if one was, and 2 for an error.
 | Option | Effect |
 |-|-|
 | `--all` | Also lists every transaction, with what each read saw and what became of each write, and shortens no list. |
+| `--fields` | Also compares the fields in notes, to say which edits were lost and whether they were repaired. |
 | `--idle TIME` | Lists pauses of this long or longer in an open transaction. It's `30s` by default. |
 | `--autocommit` | A statement outside `begin` commits at once. Otherwise it starts a transaction. |
 
@@ -56,8 +57,8 @@ be understood is an error. The statements are:
                         release [savepoint] NAME        rollback
                                                         disconnect
 
-A connection, a row and a name are one word each. A note is any bytes, such as the value, and is only
-shown, with U+FFFD in place of what isn't UTF-8. The rest of a statement has to be UTF-8.
+A connection, a row and a name are one word each. A note is any bytes, such as the value, and is
+shown with U+FFFD in place of what isn't UTF-8. The rest of a statement has to be UTF-8.
 
 Log each statement once it has succeeded, with the time that it finished. Statements are merged by
 time, and ties keep the order of the input, so the log that's named first wins. With coarse times,
@@ -86,6 +87,55 @@ an overlap instead. NOTES.md has the finer points.
 
 Every lost update gets a timeline, which shows the last write that it overwrote. Any others that it
 missed are listed below that: the latest five and a count of the rest, or with `--all`, every one.
+
+## Which edits were lost
+With `--fields`, the example's report gains a third line and a section:
+
+```
+1 lost edit, 1 unchanged since. 0 unsure.
+
+Lost edits
+==========
+customers/42: put back, unchanged since
+  was    phone=555-0100
+  lost   phone=555-0199  (line 5)
+  wrote  phone=555-0100  (line 10)
+```
+
+Spaces and tabs split a note into words, except between double quotes, where a backslash escapes the
+next character. A field is a word `NAME=VALUE`, split at its first `=`, whose name isn't empty and has
+no double quote. Other words are ignored, and a note with an unclosed quote has no fields. In a note or
+a commit, the last mention gives the value and its place.
+
+Each lost update is checked on every field that both its own commit and a commit that it missed set:
+- `was` is from the stale read's note, unless that read saw its own write. Failing that, it's from the
+  latest commit before the read that set it. It's `unknown` if there's none, or a blank one (see
+  below) may have set it last.
+- `lost` is what the missed commits left, placed in the last of them that changed it.
+- `wrote` is what its own commit set.
+
+| The entry | When |
+|-|-|
+| `put back` | `lost` differs from `was`, and `wrote` equals `was`. |
+| `clash` | Both differ from `was`, even if they're equal, as when two sales each take stock from 10 to 9. |
+| `unsure` | `was` is unknown, and `lost` differs from `wrote`. |
+
+The entry then names the first later commit that's blank (`unknown from`), or sets the field to
+something other than `wrote`: `restored at` if that's `lost`, and otherwise `changed at`. With no such
+commit, it's `unchanged since`.
+
+A lost update gets the one line `unsure what PLACE overwrote` if its own commit or a missed one is
+blank, or if it has no entries but has an unknown `was` or an overlap warning. If it has no entries
+otherwise, the line is `PLACE lost no edit`. The summary's first two counts cover `put back` and
+`clash`, and its third covers both forms of `unsure`.
+
+It can only go by the notes:
+- A commit sets only the fields that its surviving writes to the row name. If your application writes
+  whole rows but logs only what it changed, an edit can be lost and the report say `lost no edit`.
+- If one of those writes has no fields, the commit is *blank*: it may have set anything.
+- Names and values are compared byte for byte, quotes included. So `1`, `1.0` and `"1"` all differ, and
+  so can two values that are both shown as U+FFFD.
+- `unchanged since` covers the commits in the logs, up to their end. Later reads aren't looked at.
 
 ## How it's checked
 Proved, for any run that doesn't crash or run out of memory:

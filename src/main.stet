@@ -13,6 +13,7 @@ data Options {
   autocommit: Bool,            // a statement outside `begin` commits at once
   idle: Duration = 30s,        // list transactions that were open and idle for this long
   all: Bool,                   // list every transaction, what each read saw, and every missed write
+  fields: Bool,                // compare the NAME=VALUE fields in notes, and list the lost edits
 }
 
 Options is cli.Cli { logs as "LOG" }
@@ -67,7 +68,7 @@ fn main() -> u8 {
   }
 
   // Once the report is out, the exit code says whether it has a lost update.
-  claim every Report.new(_, _, _, _) returned report {
+  claim every Report.new(_, _, _, _, _) returned report {
     result
       == if io.with_stdout failed _ { 2 } else if report.lost_updates.is_empty() { 0 } else { 1 }
   }
@@ -97,7 +98,7 @@ fn main() -> u8 {
 
   reads = Reads(Versions(History(transactions)))
   log_names: List<Text> = options.logs.map(operand => operand.text())
-  report = Report(reads, options.idle, log_names, options.all)
+  report = Report(reads, options.idle, log_names, options.all, options.fields)
   io.with_stdout(add => report.write(add)) catch e {
     return io.report(exit_trouble, "txlog: the report is incomplete: {e}")
   }

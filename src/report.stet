@@ -3,6 +3,7 @@ import io
 import printf
 import time
 import unicode
+import ./edits { Entry, Finding, Kind, Sequel, find_lost_edits }
 import ./grouping { Outcome, Position, Transaction }
 import ./history { History }
 import ./idle { Pause, find_long_pauses, is_long_pause }
@@ -25,6 +26,7 @@ pub type Report {
   pub readonly idle_limit: Duration,
   log_names: List<Text>,
   lists_all: Bool,  // Whether to list every transaction, and every write that an update missed.
+  lists_edits: Bool,
 }
   // It has all that there is to find in its log, and nothing else.
   claim every update: Update {
@@ -45,18 +47,35 @@ pub fn Report.new(
   idle_limit: Duration,
   take log_names: List<Text>,
   lists_all: Bool,
+  lists_edits: Bool,
 ) -> Report {
   claim identical(result.reads, old reads) and result.idle_limit == idle_limit
 
   updates = find_updates(reads)
   lost_updates = find_lost_updates(reads, updates)
   long_pauses = find_long_pauses(reads.versions.history.grouping, idle_limit)
-  Report { reads, updates, lost_updates, long_pauses, idle_limit, log_names, lists_all }
+  Report {
+    reads,
+    updates,
+    lost_updates,
+    long_pauses,
+    idle_limit,
+    log_names,
+    lists_all,
+    lists_edits,
+  }
 }
 
 pub fn Report.write(self, add: fn([u8]) fails io.Error) {
   add(@summary())
   add(@verdict())
+
+  if @lists_edits {
+    findings = find_lost_edits(@reads, @lost_updates)
+    add(count_edits(findings))
+    if not findings.is_empty() { add(heading("Lost edits")) }
+    for index, finding in findings { @write_finding(@lost_updates[index], finding, add) }
+  }
 
   for index, update in @lost_updates {
     add(if index == 0 { heading("Lost updates") } else { "\n" })
@@ -143,6 +162,62 @@ fn Report.verdict(self) -> Text {
   lost = @lost_updates.size.with_noun("lost update", "lost updates")
   idlers = idle_owners.size.with_noun("transaction", "transactions")
   "{lost}. {idlers} left open while idle for {time.format_duration(@idle_limit)} or more.\n"
+}
+
+fn count_edits(findings: [Finding]) -> Text {
+  var lost = 0, unchanged = 0, unsure = 0
+  for finding in findings {
+    match finding {
+      :entries(entries) => {
+        lost += entries.count(entry => entry.kind is not :unsure)
+        unchanged += entries.count(
+          entry => entry.kind is not :unsure and entry.sequel is :unchanged
+        )
+        unsure += entries.count(entry => entry.kind is :unsure)
+      }
+      :unsure => unsure += 1
+      :no_edit => {}
+    }
+  }
+
+  edits = lost.with_noun("lost edit", "lost edits")
+  "{edits}, {unchanged.with_commas()} unchanged since. {unsure.with_commas()} unsure.\n"
+}
+
+fn Report.write_finding(self, update: Update, finding: Finding, add: fn([u8]) fails io.Error) {
+  row = printable(update.row)
+  match finding {
+    :entries(entries) => for entry in entries { add("{row}: {@entry_text(entry)}") }
+    :unsure => add("{row}: unsure what {@place(update.version.write)} overwrote\n")
+    :no_edit => add("{row}: {@place(update.version.write)} lost no edit\n")
+  }
+}
+
+table describe_kind(kind: Kind) -> Str {
+  :put_back => "put back"
+  :clash    => "clash"
+  :unsure   => "unsure"
+}
+
+fn Report.sequel_text(self, sequel: Sequel) -> Text {
+  match sequel {
+    :unchanged => "unchanged since"
+    :restored(write) => "restored at {@place(write)}"
+    :changed(write) => "changed at {@place(write)}"
+    :unknown_from(write) => "unknown from {@place(write)}"
+  }
+}
+
+fn field_text(name: [u8], value: [u8]) -> Text {
+  printable("{name.utf8_lossy()}={value.utf8_lossy()}")
+}
+
+fn Report.entry_text(self, entry: Entry) -> Text {
+  Entry { name, kind, was, lost, wrote, sequel } = entry
+  "{describe_kind(kind)}, {@sequel_text(sequel)}\n"
+    + "  was    {was.map(value => field_text(name, value)) else "unknown"}\n"
+    + "  lost   {field_text(name, lost.value)}  ({@place(lost.version.write)})\n"
+    + "  wrote  {field_text(name, wrote.value)}  ({@place(wrote.version.write)})\n"
 }
 
 fn Report.idle_table(self) -> Text {
