@@ -1,7 +1,7 @@
 // Words what happened in the toy database as the report should, without using the real code. It
 // leaves out padding, rules and blank lines. A timeline's columns are still either side of a bar.
 import time
-import ./model { Database, Run, Write, idle_limit, play }
+import ./model { Database, Field, Note, Run, Value, Write, idle_limit, play }
 
 pub type Expected { run: Run, database: Database }
 
@@ -187,4 +187,93 @@ fn Expected.listing(self, steps: [Int]) -> List<Text> {
   })
 
   section("{@owner(steps[0])}, {@outcome(steps)}", rows)
+}
+
+// The lines that --fields adds.
+pub fn Expected.lost_edits(self) -> List<Text> {
+  lines = @database.observed.lost.keys().sorted().flat_map(at => @edits(@committed_write(at)))
+  lost = lines.filter(line => line.contains(": put back,") or line.contains(": clash,"))
+  unchanged = lost.count(line => line.ends_with("unchanged since"))
+  unsure = lines.count(line => line.contains(": unsure"))
+  edits = lost.size.with_noun("lost edit", "lost edits")
+  ["{edits}, {unchanged} unchanged since. {unsure} unsure."] + section("Lost edits", lines)
+}
+
+// What a commit did to one row. `sets` has each field's value and the write that gave it.
+data Commit { at: Int, sets: Map<Field, (Value, Int)> = Map(), first_blank: Int? = none }
+
+fn Expected.commits_to_row_of(self, ours: Write) -> List<Commit> {
+  var commits = Map<Int, Commit>()
+  for write in @database.committed.filter(write => write.row == ours.row) {
+    at = @database.observed.committed_at[write.at]
+    edit commit = commits.get_or_insert(at, Commit { at })
+    note = @run.steps[write.at].note
+    if note == Note {} and commit.first_blank is none { commit.first_blank = write.at }
+    for field in Field.all {
+      if note.get(field) is some(value) { commit.sets[field] = (value, write.at) }
+    }
+  }
+
+  commits.values()
+}
+
+// Replays the commits up to the read, and then lets its note have the last word.
+fn Expected.was(self, reading: Int, commits: [Commit], field: Field) -> Value? {
+  var was: Value? = none
+  for commit in commits.filter(commit => commit.at < reading) {
+    was = if commit.first_blank is none { commit.sets.get(field)?.0 else was } else { none }
+  }
+
+  owners = @database.observed.owners
+  saw_own = @database.observed.seen[reading] is some(write) and owners[write] == owners[reading]
+  if saw_own { was } else { @run.steps[reading].note.get(field) else was }
+}
+
+fn Expected.sequel(self, later: [Commit], field: Field, lost: Value, wrote: Value) -> Text {
+  for commit in later {
+    if commit.first_blank is some(at) { return "unknown from {@place(at)}" }
+    (value, at) = commit.sets.get(field) else continue
+    if value != wrote {
+      return "{if value == lost { "restored" } else { "changed" }} at {@place(at)}"
+    }
+  }
+
+  "unchanged since"
+}
+
+fn Expected.edits(self, ours: Write) -> List<Text> {
+  observed = @database.observed
+  reading = ours.basis else panic("a lost update rests on a read")
+  commits = @commits_to_row_of(ours)
+  own = commits.first_where(commit => commit.at == observed.committed_at[ours.at])
+    else panic("it was committed")
+  missed = commits.filter(commit => ours.unseen.any(at => observed.committed_at[at] == commit.at))
+  later = commits.filter(commit => commit.at > own.at)
+  unsure: List<Text> = ["{ours.row.name}: unsure what {@place(ours.at)} overwrote"]
+  if (missed + [own]).any(commit => commit.first_blank is not none) { return unsure }
+
+  var lines = List<Text>(), is_in_doubt = observed.overlaps.has(ours.at)
+  for field in Field.all {
+    (wrote, wrote_at) = own.sets.get(field) else continue
+    var left: (Value, Int)? = none
+    for set in missed.filter_map(commit => commit.sets.get(field)) {
+      if left?.0 != set.0 { left = set }
+    }
+
+    (lost, lost_at) = left else continue
+    was = @was(reading, commits, field)
+    if was is none { is_in_doubt = true }
+    if lost == (was else wrote) { continue }
+
+    kind = if was is none { "unsure" } else if was == wrote { "put back" } else { "clash" }
+    lines += [
+      "{ours.row.name}: {kind}, {@sequel(later, field, lost, wrote)}",
+      if was is some(value) { "was {field.name}={value.name}" } else { "was unknown" },
+      "lost {field.name}={lost.name} ({@place(lost_at)})",
+      "wrote {field.name}={wrote.name} ({@place(wrote_at)})",
+    ]
+  }
+
+  if not lines.is_empty() { return lines }
+  if is_in_doubt { unsure } else { ["{ours.row.name}: {@place(ours.at)} lost no edit"] }
 }

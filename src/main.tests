@@ -2,7 +2,7 @@
 import server/scenarios { CommandResult, run_command, write_file }
 import ./expected { Expected, log_name }
 import ./helpers { log_text }
-import ./model { Layout, Op, Run, Step, busy_steps, idle_limit }
+import ./model { Layout, Op, Run, Step, busy_steps, idle_limit, with_notes }
 
 fn with_tool(scene: fn()) {
   files: [(Str, [u8])] = [
@@ -561,9 +561,8 @@ fn without_layout(output: Str) -> List<Text> {
     .filter(line => not line.bytes.all(byte => byte is '=' | '-' | '+'))
 }
 
-// Runs the tool on the toy database's logs, checks all that it prints, and returns the report. If
-// the logs are rightly refused, it mends them and runs it again.
-fn checked_report(run: Run, lists_all: Bool) -> Text {
+// Writes the toy database's logs, and returns the arguments that run the tool on them.
+fn prepare(run: Run, lists_all: Bool) -> Text {
   var arguments = "--idle {idle_limit}"
   if run.autocommit { arguments += " --autocommit" }
   if lists_all { arguments += " --all" }
@@ -572,7 +571,13 @@ fn checked_report(run: Run, lists_all: Bool) -> Text {
     arguments += " {log_name(file)}"
   }
 
-  outcome = run_command(arguments)
+  arguments
+}
+
+// Runs the tool on the toy database's logs, checks all that it prints, and returns the report. If
+// the logs are rightly refused, it mends them and runs it again.
+fn checked_report(run: Run, lists_all: Bool) -> Text {
+  outcome = run_command(prepare(run, lists_all))
   wanted = Expected(run)
   expect without_layout(outcome.stdout) == wanted.lines(lists_all)
   expect outcome.exit_code == wanted.exit_code() and outcome.stderr == wanted.error()
@@ -858,5 +863,41 @@ test "fields are compared as bytes, and shown as notes are" with scenarios {
         lost   \u{fffd}=\u{fffd}" \u{fffd}"  (line 2)
         wrote  \u{fffd}=\u{fffd}  (line 4)
       """)
+  })
+}
+
+// Checks what --fields adds to the report of the toy database's logs, and returns that.
+fn checked_edits(drawn: Run, lists_all: Bool) -> Text {
+  run = drawn.without_stray_rollbacks()
+  added = added_by_fields(prepare(run, lists_all)).stdout
+  expect without_layout(added) == Expected(run).lost_edits()
+  added
+}
+
+test "lists the toy database's lost edits, for any steps" (run: Run, lists_all: Bool)
+    with scenarios {
+  with_tool(() => { _ = checked_edits(run, lists_all) })
+}
+
+test "lists the toy database's lost edits, for busy logs" with scenarios {
+  autocommit = each(false, true)
+  with_tool(() => {
+    var printed = ""
+    for seed in 0..400 {
+      // Half of the logs have an update that misses many commits, and then more commits.
+      others = busy_steps(seed + 1).filter(step => step.client is not :a)
+      start = steps_of_a([:begin, :read(:x)]) + others + steps_of_a([:write(:x), :commit])
+      steps = if seed % 4 < 2 { start + busy_steps(seed) } else { busy_steps(seed) }
+      run = Run { steps: with_notes(steps, seed), layout: Layout.all[seed % 3], autocommit }
+      printed += checked_edits(run, lists_all: seed % 2 == 0)
+    }
+
+    // Otherwise the comparison would show little.
+    for phrase in [
+      "put back,", "clash,", "unsure,", ", unchanged since", "restored at", "changed at",
+      "unknown from", "unsure what", "lost no edit",
+    ] {
+      expect printed.count(phrase) >= 5
+    }
   })
 }

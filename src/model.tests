@@ -14,6 +14,8 @@ import ./versions { Versions }
 pub type Client = a | b | c
 pub type Row = x | y
 pub type Name = s | t
+pub type Field = m | n
+pub type Value = p | q | r
 
 pub type Op =
   | begin
@@ -36,7 +38,18 @@ pub table Wait    | nanos: Int {
 }
 
 // `is_capital` is how a savepoint's name is spelled, which the database never looks at.
-pub data Step { client: Client, op: Op, wait: Wait, is_capital: Bool = false }
+pub data Step { client: Client, op: Op, wait: Wait, is_capital: Bool = false, note: Note = Note {} }
+
+// The fields that are logged with a read or a write.
+pub data Note { m: Value? = none, n: Value? = none }
+
+pub fn Note.get(self, field: Field) -> Value? {
+  if field is :m { @m } else { @n }
+}
+
+fn Note.text(self) -> Text {
+  Field.all.reversed().filter_map(field => " {field.name}={(try @get(field)).name}").join("")
+}
 
 fn Step.spell(self, name: Name) -> Text {
   if @is_capital { name.name.upper_ascii() } else { name.name }
@@ -45,8 +58,8 @@ fn Step.spell(self, name: Name) -> Text {
 pub fn Step.statement(self) -> Text {
   match @op {
     :begin => "begin"
-    :read(row) => "read {row.name}"
-    :write(row) => "write {row.name}"
+    :read(row) => "read {row.name}{@note.text()}"
+    :write(row) => "write {row.name}{@note.text()}"
     :savepoint(name) => "savepoint {@spell(name)}"
     :rollback_to(name) => "rollback to {@spell(name)}"
     :release(name) => "release {@spell(name)}"
@@ -329,6 +342,19 @@ pub fn busy_steps(seed: Int) -> List<Step> {
 
     wait = Wait.all[rng.below(Wait.all.size)]
     steps.push(Step { client, op, wait, is_capital: steps.size % 2 == 0 })
+  }
+
+  steps
+}
+
+// Gives the steps notes. Few writes are left without fields, since one hides all that it touches.
+pub fn with_notes(take steps: List<Step>, seed: Int) -> List<Step> {
+  var rng = random.new(seed)
+  for edit step in steps {
+    loop {
+      step.note = Note { m: Value.all.get(rng.below(5)), n: Value.all.get(rng.below(5)) }
+      if step.note != Note {} or step.op is :read(_) or rng.below(3) == 0 { break }
+    }
   }
 
   steps
