@@ -1,27 +1,118 @@
 // What the commits to one row set, going by the notes of their surviving writes.
-import ./fields { fields_of }
+import ./fields { Fields, fields_of }
+import ./grouping { Position }
+import ./history { History }
 import ./trail { Mention, Trail }
-import ./versions { Version, Versions }
+import ./versions { Version, Versions, is_no_newer, is_oldest_first, is_version }
+
+// The value that the note at this position gives to a field.
+pub spec fn value_at(history: History, position: Position, name: [u8]) -> [u8]? {
+  fields_of((try history.grouping.statements.get(position)).note).get(name)
+}
+
+// Whether this is a surviving write to `row` that has no fields.
+pub spec fn is_blank(history: History, row: Str, version: Version) -> Bool {
+  is_version(history, row, version) and fields_of(history.statement(version.write).note).is_empty()
+}
+
+// Whether a surviving write to `row` gives the field this value.
+pub spec fn gives(history: History, row: Str, name: [u8], mention: Mention) -> Bool {
+  is_version(history, row, mention.version)
+    and value_at(history, mention.version.write, name) == mention.value
+}
+
+// Whether it does, and is the last in its commit to name the field.
+pub spec fn sets(history: History, row: Str, name: [u8], mention: Mention) -> Bool {
+  gives(history, row, name, mention) and every other: Version {
+    if is_version(history, row, other) { not replaces(history, name, other, mention.version) }
+  }
+}
+
+spec fn replaces(history: History, name: [u8], later: Version, earlier: Version) -> Bool {
+  later.commit == earlier.commit
+    and later.write > earlier.write
+    and value_at(history, later.write, name) is not none
+}
 
 pub type Commits {
   pub readonly trails: Map<[u8], Trail>,  // By the field's name.
   blanks: List<Version>,                  // The writes without fields, oldest first.
 }
+  claim is_oldest_first(@blanks)
+
+spec fn has_mention(trails: Map<[u8], Trail>, name: [u8], mention: Mention) -> Bool {
+  trails.get(name) is some(trail) and trail.mentions.has(mention)
+}
+
+// Whether it has all that the commits to `row` did, and nothing else.
+pub spec fn Commits.are_to(self, history: History, row: Str) -> Bool {
+  (every version: Version { @blanks.has(version) == is_blank(history, row, version) })
+    and every name: [u8], mention: Mention {
+      has_mention(@trails, name, mention) == sets(history, row, name, mention)
+    }
+}
 
 pub fn Commits.new(versions: Versions, row: Str) -> Commits {
   from versions
+  claim result.are_to(versions.history, row)
 
   history = versions.history
+  writes = versions.committed_in(row, 0, history.grouping.statements.size)
   var trails = Map<[u8], Trail>(), blanks = List<Version>()
-  for version in versions.committed_in(row, 0, history.grouping.statements.size) {
+  for at, version in writes {
+    invariant is_oldest_first(blanks)
+    invariant every blank: Version {
+      blanks.has(blank) == (writes[..at].has(blank) and is_blank(history, row, blank))
+    }
+
+    invariant every name: [u8], mention: Mention {
+      has_mention(trails, name, mention)
+        == (writes[..at].has(mention.version)
+          and value_at(history, mention.version.write, name) == mention.value
+          and every other in writes[..at] { not replaces(history, name, other, mention.version) })
+    }
+
     fields = fields_of(history.statement(version.write).note)
     if fields.is_empty() { blanks.push(version) }
-    for name, value in fields {
-      trails.get_or_insert(name, Trail.new()).add(Mention { version, value })
-    }
+    add_mentions(version, fields, edit trails)
   }
 
   Commits { trails, blanks }
+}
+
+fn add_mentions(version: Version, fields: Fields, edit trails: Map<[u8], Trail>) {
+  from fields
+  proved require every _, trail in trails {
+    every earlier in trail.mentions { earlier.version.commit <= version.commit }
+  }
+
+  claim every name: [u8], mention: Mention {
+    has_mention(trails, name, mention)
+      == if fields.has(name) and mention.version.commit == version.commit {
+        mention.version == version and fields.get(name) == mention.value
+      } else {
+        has_mention(old trails, name, mention)
+      }
+  }
+
+  for name, value in fields {
+    invariant every _, trail in trails {
+      every earlier in trail.mentions { earlier.version.commit <= version.commit }
+    }
+
+    invariant every other: [u8], mention: Mention {
+      has_mention(trails, other, mention)
+        == if fields.has(other)
+            and not _rest.has(other)
+            and mention.version.commit == version.commit {
+              mention.version == version and fields.get(other) == mention.value
+            } else {
+              has_mention(old trails, other, mention)
+            }
+    }
+
+    trails.get_or_insert(name, Trail.new()).add(Mention { version, value })
+  }
 }
 
 // The first write without fields in the first blank commit from `position` on.

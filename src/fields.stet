@@ -33,6 +33,9 @@ fn split_words(note: [u8]) -> List<[u8]>? {
 
 // A name's last mention gives its value.
 pub fn fields_of(note: [u8]) -> Fields {
+  claim never panics
+  claim terminates
+
   var fields: Fields = Map()
   words = split_words(note) else return fields
   for word in words {
