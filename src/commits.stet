@@ -7,12 +7,13 @@ import ./versions { Version, Versions, is_no_newer, is_oldest_first, is_version 
 
 // The value that the note at this position gives to a field.
 pub spec fn value_at(history: History, position: Position, name: [u8]) -> [u8]? {
-  fields_of((try history.grouping.statements.get(position)).note).get(name)
+  opaque
+  fields_of((try history.grouping.statements.get(position)).note)?.get(name)
 }
 
 // Whether this is a surviving write to `row` that has no fields.
 pub spec fn is_blank(history: History, row: Str, version: Version) -> Bool {
-  is_version(history, row, version) and fields_of(history.statement(version.write).note).is_empty()
+  is_version(history, row, version) and fields_of(history.statement(version.write).note) is none
 }
 
 // Whether a surviving write to `row` gives the field this value.
@@ -23,6 +24,7 @@ pub spec fn gives(history: History, row: Str, name: [u8], mention: Mention) -> B
 
 // Whether it does, and is the last in its commit to name the field.
 pub spec fn sets(history: History, row: Str, name: [u8], mention: Mention) -> Bool {
+  opaque
   gives(history, row, name, mention) and every other: Version {
     if is_version(history, row, other) { not replaces(history, name, other, mention.version) }
   }
@@ -34,9 +36,39 @@ spec fn replaces(history: History, name: [u8], later: Version, earlier: Version)
     and value_at(history, later.write, name) is not none
 }
 
+// Whether any commit to `row` in start..end is blank.
+pub spec fn any_blank(history: History, row: Str, start: Int, end: Int) -> Bool {
+  any blank: Version {
+    is_blank(history, row, blank) and start <= blank.commit < end
+  }
+}
+
+// Whether every commit after this mention's, and before `end`, that set the field set the same
+// value.
+pub spec fn lasts(history: History, row: Str, name: [u8], mention: Mention, end: Int) -> Bool {
+  opaque
+  every later: Mention {
+    if sets(history, row, name, later) and mention.version.commit < later.version.commit < end {
+      later.value == mention.value
+    }
+  }
+}
+
+// Whether the commits before `position` show that the field then had this value.
+pub spec fn had(history: History, row: Str, name: [u8], value: [u8], position: Int) -> Bool {
+  opaque
+  any latest: Mention {
+    sets(history, row, name, latest)
+      and latest.value == value
+      and latest.version.commit < position
+      and lasts(history, row, name, latest, position)
+      and not any_blank(history, row, latest.version.commit, position)
+  }
+}
+
 pub type Commits {
-  pub readonly trails: Map<[u8], Trail>,  // By the field's name.
-  blanks: List<Version>,                  // The writes without fields, oldest first.
+  trails: Map<[u8], Trail>,  // By the field's name.
+  blanks: List<Version>,     // The writes without fields, oldest first.
 }
   claim is_oldest_first(@blanks)
 
@@ -72,9 +104,24 @@ pub fn Commits.new(versions: Versions, row: Str) -> Commits {
           and every other in writes[..at] { not replaces(history, name, other, mention.version) })
     }
 
-    fields = fields_of(history.statement(version.write).note)
-    if fields.is_empty() { blanks.push(version) }
-    add_mentions(version, fields, edit trails)
+    match fields_of(history.statement(version.write).note) {
+      some(fields) => add_mentions(version, fields, edit trails)
+      none => blanks.push(version)
+    }
+  }
+
+  prove every version: Version { writes.has(version) == is_version(history, row, version) }
+  prove every name: [u8], mention: Mention {
+    if has_mention(trails, name, mention) { sets(history, row, name, mention) }
+  } by {
+    prove gives(history, row, name, mention)
+  }
+
+  prove every name: [u8], mention: Mention {
+    if sets(history, row, name, mention) { has_mention(trails, name, mention) }
+  } by {
+    prove gives(history, row, name, mention)
+    prove every other in writes { not replaces(history, name, other, mention.version) }
   }
 
   Commits { trails, blanks }
@@ -115,13 +162,38 @@ fn add_mentions(version: Version, fields: Fields, edit trails: Map<[u8], Trail>)
   }
 }
 
+// Some commit has to have set the field.
+pub fn Commits.trail(self, name: [u8]) -> read Trail {
+  from self
+  claim every history: History, row: Text, mention: Mention {
+    if @are_to(history, row) {
+      result.mentions.has(mention) == sets(history, row, name, mention)
+    }
+  }
+
+  claim every history: History, row: Text, mention: Mention, end: Int {
+    if @are_to(history, row) {
+      result.keeps(mention, end) == lasts(history, row, name, mention, end)
+    }
+  }
+
+  @trails[name]
+}
+
 // The first write without fields in the first blank commit from `position` on.
 pub fn Commits.first_blank_from(self, position: Int) -> Version? {
+  claim if result is some(first) { @blanks.has(first) and position <= first.commit }
+  claim every blank in @blanks {
+    if position <= blank.commit { result is some(first) and is_no_newer(first, blank) }
+  }
+
   @blanks.get(@blanks.partition_point(blank => blank.commit < position))
 }
 
 // Whether any commit in start..end is blank.
 pub fn Commits.has_blank_in(self, start: Int, end: Int) -> Bool {
+  claim result == any blank in @blanks { start <= blank.commit < end }
+
   @first_blank_from(start) is some(blank) and blank.commit < end
 }
 
@@ -129,6 +201,11 @@ pub fn Commits.has_blank_in(self, start: Int, end: Int) -> Bool {
 // may have done so last.
 pub fn Commits.value_before(self, name: [u8], position: Int) -> [u8]? {
   from self
+  claim every history: History, row: Text, value: [u8] {
+    if @are_to(history, row) {
+      (result == value) == had(history, row, name, value, position)
+    }
+  }
 
   latest = try @trails.get(name)?.latest_before(position)
   if @has_blank_in(latest.version.commit, position) { none } else { latest.value }

@@ -1,11 +1,12 @@
 // Compares the fields in notes, to say which edits a lost update lost and what became of them.
-import ./commits { Commits }
+import ./commits { Commits, any_blank, had, is_blank, lasts, sets, value_at }
 import ./fields { Fields, fields_of }
 import ./grouping { Position }
-import ./reads { Reads }
+import ./history { History }
+import ./reads { Reads, stands_at }
 import ./trail { Mention }
-import ./updates { Update, overlapping_write }
-import ./versions { Version }
+import ./updates { Update, is_update, overlapping_write, overlaps }
+import ./versions { Version, is_no_newer, is_version }
 
 pub type Kind = put_back | clash | unsure
 
@@ -26,6 +27,132 @@ pub type Finding =
   | unsure
   | no_edit
 
+spec fn is_wrote(history: History, update: Update, name: [u8], wrote: Mention) -> Bool {
+  sets(history, update.row, name, wrote) and wrote.version.commit == update.version.commit
+}
+
+// Whether a commit that the update missed set the field, and the later ones left it so.
+spec fn is_left(history: History, update: Update, name: [u8], left: Mention) -> Bool {
+  sets(history, update.row, name, left)
+    and update.reading < left.version.commit < update.version.write
+    and lasts(history, update.row, name, left, update.version.write)
+}
+
+// What the stale read's note says of the field, unless that read saw its own write.
+spec fn value_read(history: History, update: Update, name: [u8]) -> [u8]? {
+  opaque
+  saw_own = any own: Position { stands_at(history, own, update.reading) }
+  if saw_own { none } else { value_at(history, update.reading, name) }
+}
+
+spec fn is_was(history: History, update: Update, name: [u8], was: [u8]) -> Bool {
+  match value_read(history, update, name) {
+    some(noted) => was == noted
+    none => had(history, update.row, name, was, update.reading)
+  }
+}
+
+// Whether `sequel` names the first later commit that was blank or changed the field, if any did.
+spec fn is_sequel(
+  history: History,
+  row: Str,
+  name: [u8],
+  lost: Mention,
+  wrote: Mention,
+  sequel: Sequel,
+) -> Bool {
+  opaque
+  after = wrote.version.commit + 1
+  end = history.grouping.statements.size
+  match sequel {
+    :unchanged => lasts(history, row, name, wrote, end) and not any_blank(history, row, after, end)
+    :restored(write) | :changed(write) => any change: Mention {
+      sets(history, row, name, change)
+        and change.version.write == write
+        and after <= change.version.commit
+        and change.value != wrote.value
+        and (change.value == lost.value) == (sequel is :restored(_))
+        and lasts(history, row, name, wrote, change.version.commit)
+        and not any_blank(history, row, after, change.version.commit + 1)
+    }
+    :unknown_from(write) => any first: Version {
+      is_blank(history, row, first)
+        and first.write == write
+        and after <= first.commit
+        and lasts(history, row, name, wrote, first.commit)
+        and every blank: Version {
+          if is_blank(history, row, blank) and after <= blank.commit { is_no_newer(first, blank) }
+        }
+    }
+  }
+}
+
+spec fn is_entry(history: History, update: Update, entry: Entry) -> Bool {
+  opaque
+  Entry { name, kind, was, lost, wrote, sequel } = entry
+  is_wrote(history, update, name, wrote)
+    and is_left(history, update, name, lost)
+    and (every other: Mention {
+      if is_left(history, update, name, other) { lost.version.commit <= other.version.commit }
+    })
+    and (every value: [u8] { (was == value) == is_was(history, update, name, value) })
+    and is_sequel(history, update.row, name, lost, wrote, sequel)
+    and match kind {
+      :put_back => was == wrote.value and was != lost.value
+      :clash => was is some(known) and known != wrote.value and known != lost.value
+      :unsure => was is none and lost.value != wrote.value
+    }
+}
+
+// Whether the update's own commit, or one that it missed, is blank.
+spec fn meets_a_blank(history: History, update: Update) -> Bool {
+  any_blank(history, update.row, update.reading + 1, update.version.write)
+    or any_blank(history, update.row, update.version.commit, update.version.commit + 1)
+}
+
+// Whether the missed commits left the field as it was, or the update didn't set it.
+spec fn is_unharmed(history: History, update: Update, name: [u8]) -> Bool {
+  opaque
+  every lost: Mention, wrote: Mention {
+    if is_left(history, update, name, lost) and is_wrote(history, update, name, wrote) {
+      is_was(history, update, name, lost.value)
+    }
+  }
+}
+
+// Whether `lost` differs from `was`, or if that's unknown, from `wrote`.
+spec fn needs_entry(history: History, update: Update, name: [u8]) -> Bool {
+  opaque
+  any lost: Mention, wrote: Mention {
+    is_left(history, update, name, lost)
+      and is_wrote(history, update, name, wrote)
+      and not is_was(history, update, name, lost.value)
+      and (lost.value != wrote.value or any was: [u8] { is_was(history, update, name, was) })
+  }
+}
+
+// Whether this is what the notes show about the update.
+pub spec fn is_finding(history: History, update: Update, finding: Finding) -> Bool {
+  opaque
+  lost_nothing = not meets_a_blank(history, update)
+    and (every other: Version { not overlaps(history, other, update) })
+    and every name: [u8] { is_unharmed(history, update, name) }
+  match finding {
+    :no_edit => lost_nothing
+    :unsure => not lost_nothing
+      and (meets_a_blank(history, update)
+        or every name: [u8] { not needs_entry(history, update, name) })
+    :entries(entries) => not meets_a_blank(history, update)
+      and entries.size > 0
+      and (every entry in entries { is_entry(history, update, entry) })
+      and every name: [u8] {
+        if needs_entry(history, update, name) {
+          any entry in entries { entry.name == name }
+        }
+      }
+  }
+}
+
 // Returns none if the field gets no entry.
 fn kind_of(was: [u8]?, lost: [u8], wrote: [u8]) -> Kind? {
   match was {
@@ -36,10 +163,22 @@ fn kind_of(was: [u8]?, lost: [u8], wrote: [u8]) -> Kind? {
 }
 
 fn sequel_of(commits: Commits, name: [u8], lost: Mention, wrote: Mention) -> Sequel {
+  claim every history: History, row: Text {
+    if commits.are_to(history, row) and sets(history, row, name, wrote) {
+      is_sequel(history, row, name, lost, wrote, result)
+    }
+  }
+
   after = wrote.version.commit + 1
-  change = commits.trails[name].first_change_from(after)
+  change = commits.trail(name).first_change_from(after)
   if commits.first_blank_from(after) is some(blank)
       and not (change is some(earlier) and earlier.version.commit < blank.commit) {
+    prove every history: History, row: Text {
+      if commits.are_to(history, row) and sets(history, row, name, wrote) {
+        is_blank(history, row, blank) and lasts(history, row, name, wrote, blank.commit)
+      }
+    }
+
     return :unknown_from(blank.write)
   }
 
@@ -53,54 +192,145 @@ fn sequel_of(commits: Commits, name: [u8], lost: Mention, wrote: Mention) -> Seq
 // A read that saw its own write shows nothing of what had been committed.
 fn fields_read(reads: Reads, update: Update) -> Fields {
   from reads
+  claim every name: [u8] {
+    result.get(name) == value_read(reads.versions.history, update, name)
+  }
 
   if reads.source(update.reading, update.row) is :own(_) { return Map() }
-  fields_of(reads.versions.history.statement(update.reading).note)
+  fields_of(reads.versions.history.statement(update.reading).note) else Map()
 }
 
 // The fields that the update's commit set, in byte order.
 fn names_written(reads: Reads, update: Update) -> List<[u8]> {
   from reads
+  claim every name: [u8], wrote: Mention {
+    if is_wrote(reads.versions.history, update, name, wrote) { result.has(name) }
+  }
 
+  history = reads.versions.history
   commit = update.version.commit
+  writes = reads.versions.committed_in(update.row, commit, commit + 1)
   var names = Set<[u8]>()
-  for version in reads.versions.committed_in(update.row, commit, commit + 1) {
-    for name, _ in fields_of(reads.versions.history.statement(version.write).note) {
-      names.add(name)
+  for at, version in writes {
+    invariant every name: [u8] {
+      names.has(name)
+        == any done in writes[..at] { value_at(history, done.write, name) is not none }
     }
+
+    if fields_of(history.statement(version.write).note) is some(fields) {
+      names.extend(fields.keys())
+    }
+  }
+
+  prove every name: [u8], wrote: Mention {
+    if is_wrote(history, update, name, wrote) { writes.has(wrote.version) and names.has(name) }
   }
 
   names.keys().sorted()
 }
 
+// What a lost update did to one field.
+type Verdict =
+  | listed(Entry)
+  | unharmed
+  | in_doubt  // It gets no entry, but what it was is unknown.
+
+// `name` is a field that the update's commit set, and `seen` is from `fields_read`.
+fn judge_field(
+  reads: Reads,
+  commits: Commits,
+  update: Update,
+  seen: Fields,
+  name: [u8],
+) -> Verdict {
+  spec history = reads.versions.history
+  proved require commits.are_to(history, update.row)
+  proved require seen.get(name) == value_read(history, update, name)
+  claim (result is :unharmed) == is_unharmed(history, update, name)
+  claim if result is :listed(entry) {
+    entry.name == name and is_entry(history, update, entry)
+  } else {
+    not needs_entry(history, update, name)
+  }
+
+  trail = commits.trail(name)
+  lost = trail.last_change_in(update.reading + 1, update.version.write) else return :unharmed
+  commit = update.version.commit
+  wrote = trail.last_change_in(commit, commit + 1) else panic("its own commit set it")
+  was = seen.get(name) else commits.value_before(name, update.reading)
+  prove is_left(history, update, name, lost) and is_wrote(history, update, name, wrote)
+  prove every other: Mention {
+    if is_left(history, update, name, other) { other.value == lost.value }
+  }
+
+  prove every other: Mention {
+    if is_wrote(history, update, name, other) { other.value == wrote.value }
+  }
+
+  prove every value: [u8] { (was == value) == is_was(history, update, name, value) } by {
+    cases seen.get(name) is none
+  }
+
+  kind = kind_of(was, lost.value, wrote.value)
+    else return if was is none { :in_doubt } else { :unharmed }
+  :listed(Entry { name, kind, was, lost, wrote, sequel: sequel_of(commits, name, lost, wrote) })
+}
+
 // `commits` are those to the update's row.
 fn judge(reads: Reads, commits: Commits, update: Update) -> Finding {
+  spec history = reads.versions.history
+  proved require is_update(history, update) and commits.are_to(history, update.row)
+  claim is_finding(history, update, result)
+
   Version { commit, write } = update.version
   if commits.has_blank_in(update.reading + 1, write) or commits.has_blank_in(commit, commit + 1) {
     return :unsure
   }
 
   seen = fields_read(reads, update)
-  var entries = List<Entry>(), has_unknown = false
-  for name in names_written(reads, update) {
-    trail = commits.trails[name]
-    lost = trail.last_change_in(update.reading + 1, write) else continue
-    wrote = trail.latest_before(commit + 1) else panic("its own commit set it")
-    was = seen.get(name) else commits.value_before(name, update.reading)
-    if was is none { has_unknown = true }
-    kind = kind_of(was, lost.value, wrote.value) else continue
-    sequel = sequel_of(commits, name, lost, wrote)
-    entries.push(Entry { name, kind, was, lost, wrote, sequel })
+  names = names_written(reads, update)
+  prove every name: [u8] {
+    if not names.has(name) {
+      is_unharmed(history, update, name) and not needs_entry(history, update, name)
+    }
+  }
+
+  var entries = List<Entry>(), is_in_doubt = false
+  for at, name in names {
+    invariant every entry in entries { is_entry(history, update, entry) }
+    invariant every done in names[..at] {
+      if needs_entry(history, update, done) {
+        any entry in entries { entry.name == done }
+      }
+    }
+
+    invariant (entries.is_empty() and not is_in_doubt)
+      == every done in names[..at] { is_unharmed(history, update, done) }
+
+    match judge_field(reads, commits, update, seen, name) {
+      :listed(entry) => entries.push(entry)
+      :unharmed => {}
+      :in_doubt => is_in_doubt = true
+    }
   }
 
   if not entries.is_empty() { return :entries(entries) }
-  if has_unknown or overlapping_write(reads, update) is not none { :unsure } else { :no_edit }
+  if is_in_doubt or overlapping_write(reads, update) is not none { :unsure } else { :no_edit }
 }
 
 // Returns one finding for each lost update.
 pub fn find_lost_edits(reads: Reads, lost_updates: [Update]) -> List<Finding> {
+  spec history = reads.versions.history
+  proved require every update in lost_updates { is_update(history, update) }
+  claim result.size == lost_updates.size
+  claim every at, update in lost_updates { is_finding(history, update, result[at]) }
+
   var findings = List<Finding>(), by_row = Map<Text, Commits>()
-  for update in lost_updates {
+  for at, update in lost_updates {
+    invariant every row, commits in by_row { commits.are_to(history, row) }
+    invariant findings.size == at
+    invariant every done in 0..at { is_finding(history, lost_updates[done], findings[done]) }
+
     if not by_row.has(update.row) { by_row[update.row] = Commits(reads.versions, update.row) }
     findings.push(judge(reads, by_row[update.row], update))
   }

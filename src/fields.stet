@@ -31,17 +31,16 @@ fn split_words(note: [u8]) -> List<[u8]>? {
   words
 }
 
-// A name's last mention gives its value.
-pub fn fields_of(note: [u8]) -> Fields {
+// Returns none if the note has no fields. A name's last mention gives its value.
+pub fn fields_of(note: [u8]) -> Fields? {
   claim never panics
   claim terminates
 
   var fields: Fields = Map()
-  words = split_words(note) else return fields
-  for word in words {
+  for word in try split_words(note) {
     (name, some(value)) = word.cut('=') else continue
     if not name.is_empty() and not name.has('"') { fields[name] = value }
   }
 
-  fields
+  if fields.is_empty() { none } else { fields }
 }

@@ -1,5 +1,6 @@
 fn shown(note: Str) -> Text {
-  fields_of(note).map((name, value) => "{name.utf8_lossy()}:{value.utf8_lossy()}").join("|")
+  fields = fields_of(note) else return "none"
+  fields.map((name, value) => "{name.utf8_lossy()}:{value.utf8_lossy()}").join("|")
 }
 
 test "spaces and tabs split a note, and a field is split at its first =" {
@@ -9,7 +10,7 @@ test "spaces and tabs split a note, and a field is split at its first =" {
 
 test "other words are ignored" {
   expect shown(`sold =1 "a"=2 "b=3" c"="4 d=5`) == "d:5"
-  expect shown("") == ""
+  expect shown("") == "none"
 }
 
 test "quotes keep a word together, and stay in its value" {
@@ -22,12 +23,12 @@ test "a backslash escapes only between quotes" {
 }
 
 test "a note with an unclosed quote has no fields" {
-  expect shown(each(`a=1 b="x`, `a=1 b="x\"`, `a=1 b="x\`, `a=1 "`)) == ""
+  expect shown(each(`a=1 b="x`, `a=1 b="x\"`, `a=1 b="x\`, `a=1 "`)) == "none"
 }
 
 test "the last mention gives the value, and names are compared exactly" {
   expect shown("a=1 A=2 a=3") == "a:3|A:2"
-  expect fields_of(concat([[0xe8], "=1 ", [0xe9], "=2"])).size == 2
+  expect fields_of(concat([[0xe8], "=1 ", [0xe9], "=2"]))?.size == 2
 }
 
 // Takes one word at a time, and jumps over each quoted part.
@@ -64,8 +65,11 @@ test "agrees with a plain reader on every short note" {
   size = each(0..=7)
   for number in 0..alphabet.size.pow(size) {
     note = List.filled_by(size, at => alphabet[number / alphabet.size.pow(at) % alphabet.size])
-    found = fields_of(note)
     plain = plain_fields(note)
-    expect found.size == plain.size and plain.all((name, value) => found.get(name) == value[..])
+    match fields_of(note) {
+      none => expect plain.is_empty()
+      some(found) => expect found.size == plain.size > 0
+        and plain.all((name, value) => found.get(name) == value[..])
+    }
   }
 }

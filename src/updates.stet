@@ -248,7 +248,7 @@ pub proof fn unseen_commits_are_reported(
 
 // Whether `other` is another transaction's surviving write to the row, and was committed between
 // the update's write and its commit.
-spec fn overlaps(history: History, other: Version, update: Update) -> Bool {
+pub spec fn overlaps(history: History, other: Version, update: Update) -> Bool {
   is_version(history, update.row, other)
     and history.grouping.owners[other.write] != history.grouping.owners[update.version.write]
     and update.version.write < other.commit < update.version.commit
