@@ -337,3 +337,79 @@ pub fn find_lost_edits(reads: Reads, lost_updates: [Update]) -> List<Finding> {
 
   findings
 }
+
+// The harm: a write that didn't survive supplies a value, or counts as a repair.
+pub proof fn only_surviving_writes_count(
+  history: History,
+  update: Update,
+  entries: List<Entry>,
+  entry: Entry,
+) {
+  require is_update(history, update)
+  require is_finding(history, update, :entries(entries)) and entries.has(entry)
+
+  claim every mention in [entry.lost, entry.wrote] {
+    history.survives(mention.version.write)
+      and value_at(history, mention.version.write, entry.name) == mention.value
+  }
+
+  claim if entry.sequel is :restored(write) | :changed(write) | :unknown_from(write) {
+    history.survives(write)
+  }
+
+  // A read can show a write that's undone later, if the write is its own transaction's.
+  claim if entry.was is some(was) {
+    any source: Position {
+      value_at(history, source, entry.name) == was
+        and (history.survives(source)
+          or (source == update.reading
+            and every own: Position { not stands_at(history, own, source) }))
+    }
+  }
+}
+
+// The harm: a field is said to be unchanged, though a later commit changed it or may have.
+pub proof fn changed_fields_are_not_called_unchanged(
+  history: History,
+  update: Update,
+  entries: List<Entry>,
+  entry: Entry,
+  later: Version,
+) {
+  require is_update(history, update)
+  require is_finding(history, update, :entries(entries)) and entries.has(entry)
+  require is_version(history, update.row, later) and later.commit > update.version.commit
+
+  claim if is_blank(history, update.row, later) { entry.sequel is not :unchanged }
+  claim every value: [u8] {
+    if sets(history, update.row, entry.name, Mention { version: later, value })
+        and value != entry.wrote.value {
+      entry.sequel is not :unchanged
+    }
+  }
+}
+
+// The harm: an update is said to have lost no edit, though its commit replaced a value that differs
+// from the one it read. That value may have been committed before its write or after it.
+pub proof fn overwritten_edits_are_not_cleared(
+  history: History,
+  update: Update,
+  name: [u8],
+  theirs: Mention,
+  ours: Mention,
+) {
+  require sets(history, update.row, name, theirs) and sets(history, update.row, name, ours)
+  require ours.version.commit == update.version.commit
+  require update.reading < theirs.version.commit < update.version.commit
+  require is_update(history, update)
+  require every other: Mention {
+    if sets(history, update.row, name, other) and other.version.commit < update.version.commit {
+      other.version.commit <= theirs.version.commit
+    }
+  }
+
+  require every own: Position { not stands_at(history, own, update.reading) }
+  require value_at(history, update.reading, name) is some(seen) and seen != theirs.value
+
+  claim not is_finding(history, update, :no_edit)
+}
