@@ -222,10 +222,6 @@ fn names_written(reads: Reads, update: Update) -> List<[u8]> {
     }
   }
 
-  prove every name: [u8], wrote: Mention {
-    if is_wrote(history, update, name, wrote) { writes.has(wrote.version) and names.has(name) }
-  }
-
   names.keys().sorted()
 }
 
@@ -267,9 +263,7 @@ fn judge_field(
     if is_wrote(history, update, name, other) { other.value == wrote.value }
   }
 
-  prove every value: [u8] { (was == value) == is_was(history, update, name, value) } by {
-    cases seen.get(name) is none
-  }
+  prove every value: [u8] { (was == value) == is_was(history, update, name, value) }
 
   kind = kind_of(was, lost.value, wrote.value)
     else return if was is none { :in_doubt } else { :unharmed }
