@@ -159,6 +159,11 @@ Proved, for any run that doesn't crash or run out of memory:
   surviving write to the row between the update's read and its last surviving write. Reading the row
   again saves it, unless that only shows the transaction its own write. All the writes that it missed
   are found, and so is the latest one that overlaps an update.
+- **Lost edits.** Given each note's fields, every lost update gets the entries, or the one line, that
+  the rules above give, with the right values, places and endings. So it's found to have lost no edit,
+  or a field to be unchanged since, only if the notes show that. A write that didn't survive never
+  supplies a value or counts as a repair. Splitting a note into fields is only tested, and so is that
+  each entry comes once and in order.
 - **Idle transactions.** Each pause in an open transaction is found, once, exactly when it lasted for
   `--idle` or longer.
 - **The exit code.** After a report, it's 1 if an update was lost and 0 if none was, unless the report
@@ -169,8 +174,11 @@ Proved, for any run that doesn't crash or run out of memory:
 The proofs stop where the findings become text. That each one is printed, with the right words, counts
 and warnings, is only tested. The tests run generated logs through a toy database, and compare every
 line of the report and the exit code with what happened there. Those logs come in several files, and
-have ties and times to the nanosecond. Padding, wrapping, escaping, dates and error messages have
-smaller tests of their own.
+have ties and times to the nanosecond. They're run with and without `--fields`, to test that it only
+adds its line and its section. Padding, wrapping, escaping, dates and error messages have smaller tests
+of their own.
 
 The whole log is held in memory: 3 million lines took 2 seconds and 800 MB. If many transactions
 race for one row, the report can still outgrow the log, and with `--all` it can be far larger.
+On 3 million lines that are nearly all lost updates, `--fields` added about 20% to the time, and up to
+500 MB.
