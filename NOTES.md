@@ -1,9 +1,13 @@
 # Notes
 
 ## Open questions about the spec
-- **Under `--fields`, what if a later read's note shows another value, and no commit in the log set it?**
-  Something outside the log changed the field. Only commits count as repairs, so the entry still ends
-  `unchanged since`.
+- **What if all of an update's entries were for ignored fields, but another edit may have been lost?**
+  The ticket asks for `lost no edit`, which rule 9 forbids if another field's `was` is unknown or a
+  write overlaps the update. So there it's `unsure what PLACE overwrote`, as for any update with no
+  entries.
+- **Should an overlap still make an update unsure under `--ignore`?** An ignored field can't, so a
+  write that names only ignored fields doesn't. Any other write does, whichever fields it names, as it
+  does without `--ignore`.
 
 ## Rules that must always hold
 1. Every statement belongs to exactly one transaction, on its own connection, however the lines end.
@@ -23,6 +27,9 @@
 10. A write that didn't survive never supplies a field's value, or counts as a repair.
 11. `--fields` only adds its summary line and its section. The rest of the report and the exit code are
     the same without it.
+12. Ignoring one field never hides or alters another field's entry.
+13. `--ignore` changes only the third summary line and the "Lost edits" section. Every timeline stays,
+    and so does the exit code.
 
 ## Other rules
 - The log's format is the one in README.md. Only a line end ends a note or a comment, even if it
@@ -61,3 +68,5 @@
 - The first missed commit to set a field counts as changing it, whatever an earlier commit had set.
 - Commits are taken in the order that they were committed, so a repair's write can be logged before the
   lost update's own.
+- The argument after `--ignore` is its name, even if it starts with a dash. It needn't be UTF-8.
+- A wrong use of `--ignore` is refused before any log is read.
