@@ -1,6 +1,6 @@
 // Compares the fields in notes, to say which edits a lost update lost and what became of them.
 import ./commits { Commits, any_blank, had, is_blank, lasts, sets, value_at }
-import ./fields { Fields, fields_of }
+import ./fields { Fields, Names, fields_of }
 import ./grouping { Position }
 import ./history { History }
 import ./reads { Reads, stands_at }
@@ -131,22 +131,24 @@ spec fn needs_entry(history: History, update: Update, name: [u8]) -> Bool {
   }
 }
 
-// Whether this is what the notes show about the update.
-pub spec fn is_finding(history: History, update: Update, finding: Finding) -> Bool {
+// Whether this is what the notes show about the update, in the fields that aren't ignored.
+pub spec fn is_finding(history: History, ignored: Names, update: Update, finding: Finding) -> Bool {
   opaque
   lost_nothing = not meets_a_blank(history, update)
     and (every other: Version { not overlaps(history, other, update) })
-    and every name: [u8] { is_unharmed(history, update, name) }
+    and every name: [u8] { ignored.has(name) or is_unharmed(history, update, name) }
   match finding {
     :no_edit => lost_nothing
     :unsure => not lost_nothing
       and (meets_a_blank(history, update)
-        or every name: [u8] { not needs_entry(history, update, name) })
+        or every name: [u8] { ignored.has(name) or not needs_entry(history, update, name) })
     :entries(entries) => not meets_a_blank(history, update)
       and entries.size > 0
-      and (every entry in entries { is_entry(history, update, entry) })
+      and (every entry in entries {
+        not ignored.has(entry.name) and is_entry(history, update, entry)
+      })
       and every name: [u8] {
-        if needs_entry(history, update, name) {
+        if not ignored.has(name) and needs_entry(history, update, name) {
           any entry in entries { entry.name == name }
         }
       }
@@ -271,10 +273,10 @@ fn judge_field(
 }
 
 // `commits` are those to the update's row.
-fn judge(reads: Reads, commits: Commits, update: Update) -> Finding {
+fn judge(reads: Reads, commits: Commits, ignored: Names, update: Update) -> Finding {
   spec history = reads.versions.history
   proved require is_update(history, update) and commits.are_to(history, update.row)
-  claim is_finding(history, update, result)
+  claim is_finding(history, ignored, update, result)
 
   Version { commit, write } = update.version
   if commits.has_blank_in(update.reading + 1, write) or commits.has_blank_in(commit, commit + 1) {
@@ -291,16 +293,20 @@ fn judge(reads: Reads, commits: Commits, update: Update) -> Finding {
 
   var entries = List<Entry>(), is_in_doubt = false
   for at, name in names {
-    invariant every entry in entries { is_entry(history, update, entry) }
+    invariant every entry in entries {
+      not ignored.has(entry.name) and is_entry(history, update, entry)
+    }
+
     invariant every done in names[..at] {
-      if needs_entry(history, update, done) {
+      if not ignored.has(done) and needs_entry(history, update, done) {
         any entry in entries { entry.name == done }
       }
     }
 
     invariant (entries.is_empty() and not is_in_doubt)
-      == every done in names[..at] { is_unharmed(history, update, done) }
+      == every done in names[..at] { ignored.has(done) or is_unharmed(history, update, done) }
 
+    if ignored.has(name) { continue }
     match judge_field(reads, commits, update, seen, name) {
       :listed(entry) => entries.push(entry)
       :unharmed => {}
@@ -313,20 +319,22 @@ fn judge(reads: Reads, commits: Commits, update: Update) -> Finding {
 }
 
 // Returns one finding for each lost update.
-pub fn find_lost_edits(reads: Reads, lost_updates: [Update]) -> List<Finding> {
+pub fn find_lost_edits(reads: Reads, ignored: Names, lost_updates: [Update]) -> List<Finding> {
   spec history = reads.versions.history
   proved require every update in lost_updates { is_update(history, update) }
   claim result.size == lost_updates.size
-  claim every at, update in lost_updates { is_finding(history, update, result[at]) }
+  claim every at, update in lost_updates { is_finding(history, ignored, update, result[at]) }
 
   var findings = List<Finding>(), by_row = Map<Text, Commits>()
   for at, update in lost_updates {
     invariant every row, commits in by_row { commits.are_to(history, row) }
     invariant findings.size == at
-    invariant every done in 0..at { is_finding(history, lost_updates[done], findings[done]) }
+    invariant every done in 0..at {
+      is_finding(history, ignored, lost_updates[done], findings[done])
+    }
 
     if not by_row.has(update.row) { by_row[update.row] = Commits(reads.versions, update.row) }
-    findings.push(judge(reads, by_row[update.row], update))
+    findings.push(judge(reads, by_row[update.row], ignored, update))
   }
 
   findings
@@ -335,12 +343,13 @@ pub fn find_lost_edits(reads: Reads, lost_updates: [Update]) -> List<Finding> {
 // The harm: a write that didn't survive supplies a value, or counts as a repair.
 pub proof fn only_surviving_writes_count(
   history: History,
+  ignored: Names,
   update: Update,
   entries: List<Entry>,
   entry: Entry,
 ) {
   require is_update(history, update)
-  require is_finding(history, update, :entries(entries)) and entries.has(entry)
+  require is_finding(history, ignored, update, :entries(entries)) and entries.has(entry)
 
   claim every mention in [entry.lost, entry.wrote] {
     history.survives(mention.version.write)
@@ -365,13 +374,14 @@ pub proof fn only_surviving_writes_count(
 // The harm: a field is said to be unchanged, though a later commit changed it or may have.
 pub proof fn changed_fields_are_not_called_unchanged(
   history: History,
+  ignored: Names,
   update: Update,
   entries: List<Entry>,
   entry: Entry,
   later: Version,
 ) {
   require is_update(history, update)
-  require is_finding(history, update, :entries(entries)) and entries.has(entry)
+  require is_finding(history, ignored, update, :entries(entries)) and entries.has(entry)
   require is_version(history, update.row, later) and later.commit > update.version.commit
 
   claim if is_blank(history, update.row, later) { entry.sequel is not :unchanged }
@@ -387,11 +397,13 @@ pub proof fn changed_fields_are_not_called_unchanged(
 // from the one it read. That value may have been committed before its write or after it.
 pub proof fn overwritten_edits_are_not_cleared(
   history: History,
+  ignored: Names,
   update: Update,
   name: [u8],
   theirs: Mention,
   ours: Mention,
 ) {
+  require not ignored.has(name)
   require sets(history, update.row, name, theirs) and sets(history, update.row, name, ours)
   require ours.version.commit == update.version.commit
   require update.reading < theirs.version.commit < update.version.commit
@@ -405,5 +417,5 @@ pub proof fn overwritten_edits_are_not_cleared(
   require every own: Position { not stands_at(history, own, update.reading) }
   require value_at(history, update.reading, name) is some(seen) and seen != theirs.value
 
-  claim not is_finding(history, update, :no_edit)
+  claim not is_finding(history, ignored, update, :no_edit)
 }

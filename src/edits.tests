@@ -5,10 +5,11 @@ import ./versions { Versions }
 fn shown(mention: Mention) -> Text { "{mention.value.utf8_lossy()}@{mention.version.write}" }
 
 // The findings, with each entry as "NAME KIND WAS LOST@POSITION WROTE@POSITION SEQUEL".
-fn found(script: Str) -> Text {
+fn found(script: Str, ignoring: Str = "") -> Text {
   reads = Reads(Versions(history_of(script)))
   lost_updates = find_lost_updates(reads, find_updates(reads))
-  find_lost_edits(reads, lost_updates)
+  ignored: Names = Set.of(ignoring.words().map(name => copy name.bytes))
+  find_lost_edits(reads, ignored, lost_updates)
     .map(finding => match finding {
       :unsure => "unsure"
       :no_edit => "no edit"
@@ -83,4 +84,21 @@ test "entries are in the byte order of their names" {
       .split(',')
       .map(entry => "{entry.trim().cut(' ').0}")
     == ["B", "a", "ab", "b", "é"]
+}
+
+test "an ignored field gets no entry, and the others keep theirs" {
+  script = race(each("n=1 t=1", "n=1 t=3", "n=1"), "n=2 t=2", "n=1 t=3")
+  expect found(script, ignoring: "t") == "n put_back 1 2@1 1@3 unchanged"
+  expect found(script, ignoring: "t n") == "no edit"
+  expect found(script, ignoring: "T tt") == found(script)
+}
+
+test "an ignored field whose old value is unknown leaves no doubt" {
+  expect found(race("", "t=2", "t=2"), ignoring: "t") == "no edit"
+}
+
+test "ignoring an update's only entries doesn't clear the doubt about another field" {
+  expect found(race("t=1", "n=2 t=2", "n=2 t=3"), ignoring: "t") == "unsure"
+  expect found(race("n=1 t=1", "t=2", "n=1 t=3; c write x n=3; c commit"), ignoring: "t")
+    == "unsure"
 }

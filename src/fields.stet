@@ -3,6 +3,8 @@
 // From each name to its value, quotes included.
 pub type Fields = Map<[u8], [u8]>
 
+pub type Names = Set<List<u8>>
+
 type Quoting = outside | inside | escaped
 
 table quoting_after(quoting: Quoting, byte: u8) -> Quoting {

@@ -71,7 +71,7 @@ pub fn Report.write(self, add: fn([u8]) fails io.Error) {
   add(@verdict())
 
   if @lists_edits {
-    findings = find_lost_edits(@reads, @lost_updates)
+    findings = find_lost_edits(@reads, Set(), @lost_updates)
     add(count_edits(findings))
     if not findings.is_empty() { add(heading("Lost edits")) }
     for index, finding in findings { @write_finding(@lost_updates[index], finding, add) }
