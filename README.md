@@ -44,6 +44,7 @@ update was lost, 1 if one was, and 2 for an error.
 |-|-|
 | `--all` | Also lists every transaction, with what each read saw and what became of each write, and shortens no list. |
 | `--fields` | Also compares the fields in notes, to say which edits were lost and whether they were repaired. |
+| `--ignore NAME` | With `--fields`, doesn't count a change to that field as an edit. It can be given more than once. |
 | `--idle TIME` | Lists pauses of this long or longer in an open transaction. It's `30s` by default. |
 | `--autocommit` | A statement outside `begin` commits at once. Otherwise it starts a transaction. |
 
@@ -136,6 +137,23 @@ It can only go by the notes:
 - Names and values are compared byte for byte, quotes included. So `1`, `1.0` and `"1"` all differ, and
   so can two values that are both shown as U+FFFD.
 - `unchanged since` covers the commits in the logs, up to their end. Later reads aren't looked at.
+
+### Ignoring a noisy field
+With `--ignore NAME`, a change to that field isn't an edit. The field gets no entry, isn't counted, and
+can't make an update unsure. The third line ends by naming what's ignored, once each and in byte order:
+
+```
+193 lost edits, 17 unchanged since. 0 unsure. Ignoring last_seen, updated_at.
+```
+
+- NAME is one field's whole name, compared byte for byte, with no lists or wildcards. No note has to
+  have it. It's an error if it's empty or has `=`, a double quote, a space or a tab, or if there's no
+  `--fields`.
+- An ignored field is still a field, so a write that names only ignored fields isn't blank.
+- An update whose entries were all for ignored fields gets `lost no edit` in their place. But if
+  another field has an unknown `was`, or there's an overlap warning, the notes don't show that, and it
+  gets `unsure what PLACE overwrote`.
+- The other fields' entries, every timeline and warning, and the exit code stay as they are.
 
 ## How it's checked
 Proved, for any run that doesn't crash or run out of memory:

@@ -33,6 +33,11 @@ fn split_words(note: [u8]) -> List<[u8]>? {
   words
 }
 
+// Whether any note could have a field of this name.
+pub fn is_name(name: [u8]) -> Bool {
+  not name.is_empty() and not name.any(byte => byte is '=' | '"' | ' ' | '\t')
+}
+
 // Returns none if the note has no fields. A name's last mention gives its value.
 pub fn fields_of(note: [u8]) -> Fields? {
   claim never panics

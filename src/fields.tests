@@ -73,3 +73,12 @@ test "agrees with a plain reader on every short note" {
     }
   }
 }
+
+test "a name is allowed exactly when a note can have a field of that name" {
+  alphabet: List<u8> = ['a', 0xff, '=', '"', '\\', ' ', '\t']
+  size = each(0..=4)
+  for number in 0..alphabet.size.pow(size) {
+    name = List.filled_by(size, at => alphabet[number / alphabet.size.pow(at) % alphabet.size])
+    expect is_name(name) == plain_fields(concat([name, "=1"])).has(name)
+  }
+}

@@ -1,5 +1,7 @@
 import cli
 import io
+import system
+import ./fields
 import ./grouping
 import ./history { History }
 import ./log
@@ -14,9 +16,10 @@ data Options {
   idle: Duration = 30s,        // list transactions that were open and idle for this long
   all: Bool,                   // list every transaction, what each read saw, and every missed write
   fields: Bool,                // compare the NAME=VALUE fields in notes, and list the lost edits
+  ignore: List<cli.AnyText>,   // with --fields, don't count a change to this field as an edit
 }
 
-Options is cli.Cli { logs as "LOG" }
+Options is cli.Cli { logs as "LOG", ignore as "--ignore NAME" }
 
 const exit_lost_updates: u8 = 1
 const exit_trouble: u8 = 2
@@ -55,6 +58,22 @@ fn read_logs(logs: [cli.FileOrDash]) -> List<log.Statement> {
   collector.into_statements()
 }
 
+fn ignored_names(options: Options) -> fields.Names {
+  if not options.fields and not options.ignore.is_empty() {
+    fail cli.invalid("txlog", "--ignore needs --fields")
+  }
+
+  names = options.ignore.map(name => system.raw_name_bytes(name.text()))
+  if not names.all(name => fields.is_name(name)) {
+    fail cli.invalid(
+      "txlog",
+      "--ignore needs a field's name, which can't be empty or have =, a double quote, a space or a tab",
+    )
+  }
+
+  Set.of(names)
+}
+
 fn main() -> u8 {
   // There's a report only if every log was read. It's of those statements, with the options given.
   claim before Report.write(_, _) { read_log never failed and grouping.group never failed }
@@ -68,7 +87,7 @@ fn main() -> u8 {
   }
 
   // Once the report is out, the exit code says whether it has a lost update.
-  claim every Report.new(_, _, _, _, _) returned report {
+  claim every Report.new(_, _, _, _, _, _) returned report {
     result
       == if io.with_stdout failed _ { 2 } else if report.lost_updates.is_empty() { 0 } else { 1 }
   }
@@ -81,6 +100,7 @@ fn main() -> u8 {
   }
 
   options = cli.read<Options>("txlog") catch e { return cli.report(e) }
+  ignored = ignored_names(options) catch e { return cli.report(e) }
   statements = read_logs(options.logs) catch e {
     return io.report(exit_trouble, "txlog: {e.message}")
   }
@@ -98,7 +118,7 @@ fn main() -> u8 {
 
   reads = Reads(Versions(History(transactions)))
   log_names: List<Text> = options.logs.map(operand => operand.text())
-  report = Report(reads, options.idle, log_names, options.all, options.fields)
+  report = Report(reads, options.idle, log_names, options.all, options.fields, ignored)
   io.with_stdout(add => report.write(add)) catch e {
     return io.report(exit_trouble, "txlog: the report is incomplete: {e}")
   }

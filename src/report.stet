@@ -4,6 +4,7 @@ import printf
 import time
 import unicode
 import ./edits { Entry, Finding, Kind, Sequel, find_lost_edits }
+import ./fields { Names }
 import ./grouping { Outcome, Position, Transaction }
 import ./history { History }
 import ./idle { Pause, find_long_pauses, is_long_pause }
@@ -27,6 +28,7 @@ pub type Report {
   log_names: List<Text>,
   lists_all: Bool,  // Whether to list every transaction, and every write that an update missed.
   lists_edits: Bool,
+  ignored: Names,
 }
   // It has all that there is to find in its log, and nothing else.
   claim every update: Update {
@@ -48,6 +50,7 @@ pub fn Report.new(
   take log_names: List<Text>,
   lists_all: Bool,
   lists_edits: Bool,
+  take ignored: Names,
 ) -> Report {
   claim identical(result.reads, old reads) and result.idle_limit == idle_limit
 
@@ -63,6 +66,7 @@ pub fn Report.new(
     log_names,
     lists_all,
     lists_edits,
+    ignored,
   }
 }
 
@@ -71,8 +75,8 @@ pub fn Report.write(self, add: fn([u8]) fails io.Error) {
   add(@verdict())
 
   if @lists_edits {
-    findings = find_lost_edits(@reads, Set(), @lost_updates)
-    add(count_edits(findings))
+    findings = find_lost_edits(@reads, @ignored, @lost_updates)
+    add("{count_edits(findings)}{describe_ignored(@ignored)}\n")
     if not findings.is_empty() { add(heading("Lost edits")) }
     for index, finding in findings { @write_finding(@lost_updates[index], finding, add) }
   }
@@ -181,7 +185,13 @@ fn count_edits(findings: [Finding]) -> Text {
   }
 
   edits = lost.with_noun("lost edit", "lost edits")
-  "{edits}, {unchanged.with_commas()} unchanged since. {unsure.with_commas()} unsure.\n"
+  "{edits}, {unchanged.with_commas()} unchanged since. {unsure.with_commas()} unsure."
+}
+
+fn describe_ignored(ignored: Names) -> Text {
+  if ignored.is_empty() { return "" }
+  names = ignored.keys().sorted().map(name => printable(name.utf8_lossy()))
+  " Ignoring {names.join(", ")}."
 }
 
 fn Report.write_finding(self, update: Update, finding: Finding, add: fn([u8]) fails io.Error) {
