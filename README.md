@@ -150,8 +150,9 @@ can't make an update unsure. The third line ends by naming what's ignored, once 
   have it. It's an error if it's empty or has `=`, a double quote, a space or a tab, or if there's no
   `--fields`.
 - An ignored field is still a field, so a write that names only ignored fields isn't blank.
+- An overlap doesn't make an update unsure if every write that overlaps it names only ignored fields.
 - An update whose entries were all for ignored fields gets `lost no edit` in their place. But if
-  another field has an unknown `was`, or there's an overlap warning, the notes don't show that, and it
+  another field has an unknown `was`, or any other write overlaps it, the notes don't show that, and it
   gets `unsure what PLACE overwrote`.
 - The other fields' entries, every timeline and warning, and the exit code stay as they are.
 

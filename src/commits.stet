@@ -1,5 +1,5 @@
 // What the commits to one row set, going by the notes of their surviving writes.
-import ./fields { Fields, fields_of }
+import ./fields { Fields, Names, fields_of }
 import ./grouping { Position }
 import ./history { History }
 import ./trail { Mention, Trail }
@@ -14,6 +14,15 @@ pub spec fn value_at(history: History, position: Position, name: [u8]) -> [u8]? 
 // Whether this is a surviving write to `row` that has no fields.
 pub spec fn is_blank(history: History, row: Str, version: Version) -> Bool {
   is_version(history, row, version) and fields_of(history.statement(version.write).note) is none
+}
+
+// Whether this is a surviving write to `row` that's blank, or names a field that isn't ignored.
+pub spec fn may_edit(history: History, ignored: Names, row: Str, version: Version) -> Bool {
+  opaque
+  is_version(history, row, version)
+    and (is_blank(history, row, version) or any name: [u8] {
+      value_at(history, version.write, name) is not none and not ignored.has(name)
+    })
 }
 
 // Whether a surviving write to `row` gives the field this value.
@@ -69,8 +78,9 @@ pub spec fn had(history: History, row: Str, name: [u8], value: [u8], position: I
 pub type Commits {
   trails: Map<[u8], Trail>,  // By the field's name.
   blanks: List<Version>,     // The writes without fields, oldest first.
+  edits: List<Version>,      // All but the writes that name only ignored fields, oldest first.
 }
-  claim is_oldest_first(@blanks)
+  claim is_oldest_first(@blanks) and is_oldest_first(@edits)
 
 spec fn has_mention(trails: Map<[u8], Trail>, name: [u8], mention: Mention) -> Bool {
   trails.get(name) is some(trail) and trail.mentions.has(mention)
@@ -84,15 +94,25 @@ pub spec fn Commits.are_to(self, history: History, row: Str) -> Bool {
     }
 }
 
-pub fn Commits.new(versions: Versions, row: Str) -> Commits {
+pub spec fn Commits.ignore(self, history: History, ignored: Names, row: Str) -> Bool {
+  every version: Version {
+    @edits.has(version) == may_edit(history, ignored, row, version)
+  }
+}
+
+pub fn Commits.new(versions: Versions, ignored: Names, row: Str) -> Commits {
   from versions
-  claim result.are_to(versions.history, row)
+  claim result.are_to(versions.history, row) and result.ignore(versions.history, ignored, row)
 
   history = versions.history
   writes = versions.committed_in(row, 0, history.grouping.statements.size)
-  var trails = Map<[u8], Trail>(), blanks = List<Version>()
+  var trails = Map<[u8], Trail>(), blanks = List<Version>(), edits = List<Version>()
   for at, version in writes {
-    invariant is_oldest_first(blanks)
+    invariant is_oldest_first(blanks) and is_oldest_first(edits)
+    invariant every other: Version {
+      edits.has(other) == (writes[..at].has(other) and may_edit(history, ignored, row, other))
+    }
+
     invariant every blank: Version {
       blanks.has(blank) == (writes[..at].has(blank) and is_blank(history, row, blank))
     }
@@ -104,7 +124,9 @@ pub fn Commits.new(versions: Versions, row: Str) -> Commits {
           and every other in writes[..at] { not replaces(history, name, other, mention.version) })
     }
 
-    match fields_of(history.statement(version.write).note) {
+    noted = fields_of(history.statement(version.write).note)
+    if not are_all_ignored(noted, ignored) { edits.push(version) }
+    match noted {
       some(fields) => add_mentions(version, fields, edit trails)
       none => blanks.push(version)
     }
@@ -124,7 +146,12 @@ pub fn Commits.new(versions: Versions, row: Str) -> Commits {
     prove every other in writes { not replaces(history, name, other, mention.version) }
   }
 
-  Commits { trails, blanks }
+  Commits { trails, blanks, edits }
+}
+
+// A note without fields may have set anything, so it can't be ignored.
+fn are_all_ignored(noted: Fields?, ignored: Names) -> Bool {
+  noted is some(fields) and fields.all((name, _) => ignored.has(name))
 }
 
 fn add_mentions(version: Version, fields: Fields, edit trails: Map<[u8], Trail>) {
@@ -195,6 +222,14 @@ pub fn Commits.has_blank_in(self, start: Int, end: Int) -> Bool {
   claim result == any blank in @blanks { start <= blank.commit < end }
 
   @first_blank_from(start) is some(blank) and blank.commit < end
+}
+
+// Whether any commit in start..end is blank, or sets a field that isn't ignored.
+pub fn Commits.has_edit_in(self, start: Int, end: Int) -> Bool {
+  claim result == any version in @edits { start <= version.commit < end }
+
+  @edits.get(@edits.partition_point(version => version.commit < start)) is some(first)
+    and first.commit < end
 }
 
 // The field's value just before `position`. It's none if no commit had set it, or if a blank one

@@ -1,11 +1,11 @@
 // Compares the fields in notes, to say which edits a lost update lost and what became of them.
-import ./commits { Commits, any_blank, had, is_blank, lasts, sets, value_at }
+import ./commits { Commits, any_blank, had, is_blank, lasts, may_edit, sets, value_at }
 import ./fields { Fields, Names, fields_of }
 import ./grouping { Position }
 import ./history { History }
 import ./reads { Reads, stands_at }
 import ./trail { Mention }
-import ./updates { Update, is_update, overlapping_write, overlaps }
+import ./updates { Update, is_update, overlaps }
 import ./versions { Version, is_no_newer, is_version }
 
 pub type Kind = put_back | clash | unsure
@@ -135,7 +135,9 @@ spec fn needs_entry(history: History, update: Update, name: [u8]) -> Bool {
 pub spec fn is_finding(history: History, ignored: Names, update: Update, finding: Finding) -> Bool {
   opaque
   lost_nothing = not meets_a_blank(history, update)
-    and (every other: Version { not overlaps(history, other, update) })
+    and (every other: Version {
+      not (overlaps(history, other, update) and may_edit(history, ignored, update.row, other))
+    })
     and every name: [u8] { ignored.has(name) or is_unharmed(history, update, name) }
   match finding {
     :no_edit => lost_nothing
@@ -276,6 +278,7 @@ fn judge_field(
 fn judge(reads: Reads, commits: Commits, ignored: Names, update: Update) -> Finding {
   spec history = reads.versions.history
   proved require is_update(history, update) and commits.are_to(history, update.row)
+  proved require commits.ignore(history, ignored, update.row)
   claim is_finding(history, ignored, update, result)
 
   Version { commit, write } = update.version
@@ -315,7 +318,7 @@ fn judge(reads: Reads, commits: Commits, ignored: Names, update: Update) -> Find
   }
 
   if not entries.is_empty() { return :entries(entries) }
-  if is_in_doubt or overlapping_write(reads, update) is not none { :unsure } else { :no_edit }
+  if is_in_doubt or commits.has_edit_in(write, commit) { :unsure } else { :no_edit }
 }
 
 // Returns one finding for each lost update.
@@ -327,13 +330,19 @@ pub fn find_lost_edits(reads: Reads, ignored: Names, lost_updates: [Update]) -> 
 
   var findings = List<Finding>(), by_row = Map<Text, Commits>()
   for at, update in lost_updates {
-    invariant every row, commits in by_row { commits.are_to(history, row) }
+    invariant every row, commits in by_row {
+      commits.are_to(history, row) and commits.ignore(history, ignored, row)
+    }
+
     invariant findings.size == at
     invariant every done in 0..at {
       is_finding(history, ignored, lost_updates[done], findings[done])
     }
 
-    if not by_row.has(update.row) { by_row[update.row] = Commits(reads.versions, update.row) }
+    if not by_row.has(update.row) {
+      by_row[update.row] = Commits(reads.versions, ignored, update.row)
+    }
+
     findings.push(judge(reads, by_row[update.row], ignored, update))
   }
 

@@ -102,3 +102,18 @@ test "ignoring an update's only entries doesn't clear the doubt about another fi
   expect found(race("n=1 t=1", "t=2", "n=1 t=3; c write x n=3; c commit"), ignoring: "t")
     == "unsure"
 }
+
+test "an overlap leaves doubt, unless each of its writes names only ignored fields" {
+  (overlap, finding) = each(
+    ("t=4", "no edit"),
+    ("t=4; c commit; c write x t=5", "no edit"),
+    ("n=3; c rollback; c write x t=5", "no edit"),
+    ("t=4 n=3", "unsure"),
+    ("m=3", "unsure"),
+    ("n=3; c commit; c write x t=5", "unsure"),
+    ("t=4; c commit; c write x n=3", "unsure"),
+    ("by hand; c write x t=5", "unsure"),
+  )
+  script = race("n=1 t=1", each("t=1", "t=2"), "n=1 t=3; c write x {overlap}; c commit")
+  expect found(script, ignoring: "t") == finding
+}
