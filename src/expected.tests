@@ -189,14 +189,17 @@ fn Expected.listing(self, steps: [Int]) -> List<Text> {
   section("{@owner(steps[0])}, {@outcome(steps)}", rows)
 }
 
-// The lines that --fields adds.
-pub fn Expected.lost_edits(self) -> List<Text> {
-  lines = @database.observed.lost.keys().sorted().flat_map(at => @edits(@committed_write(at)))
+// The lines that --fields adds, with an --ignore for each of `ignored`.
+pub fn Expected.lost_edits(self, ignored: [Field]) -> List<Text> {
+  lines =
+    @database.observed.lost.keys().sorted().flat_map(at => @edits(@committed_write(at), ignored))
   lost = lines.filter(line => line.contains(": put back,") or line.contains(": clash,"))
   unchanged = lost.count(line => line.ends_with("unchanged since"))
   unsure = lines.count(line => line.contains(": unsure"))
   edits = lost.size.with_noun("lost edit", "lost edits")
-  ["{edits}, {unchanged} unchanged since. {unsure} unsure."] + section("Lost edits", lines)
+  names = Field.all.filter(field => ignored.has(field)).map(field => field.name)
+  ending = if names.is_empty() { "" } else { " Ignoring {names.join(", ")}." }
+  ["{edits}, {unchanged} unchanged since. {unsure} unsure.{ending}"] + section("Lost edits", lines)
 }
 
 // What a commit did to one row. `sets` has each field's value and the write that gave it.
@@ -241,7 +244,7 @@ fn Expected.sequel(self, later: [Commit], field: Field, lost: Value, wrote: Valu
   "unchanged since"
 }
 
-fn Expected.edits(self, ours: Write) -> List<Text> {
+fn Expected.edits(self, ours: Write, ignored: [Field]) -> List<Text> {
   observed = @database.observed
   reading = ours.basis else panic("a lost update rests on a read")
   commits = @commits_to_row_of(ours)
@@ -252,8 +255,14 @@ fn Expected.edits(self, ours: Write) -> List<Text> {
   unsure: List<Text> = ["{ours.row.name}: unsure what {@place(ours.at)} overwrote"]
   if (missed + [own]).any(commit => commit.first_blank is not none) { return unsure }
 
-  var lines = List<Text>(), is_in_doubt = observed.overlaps.has(ours.at)
-  for field in Field.all {
+  counted = Field.all.filter(field => not ignored.has(field))
+  overlapping = commits.filter(commit => ours.at < commit.at < own.at)
+  var is_in_doubt = overlapping.any(commit => {
+    commit.first_blank is not none or counted.any(field => commit.sets.has(field))
+  })
+
+  var lines = List<Text>()
+  for field in counted {
     (wrote, wrote_at) = own.sets.get(field) else continue
     var left: (Value, Int)? = none
     for set in missed.filter_map(commit => commit.sets.get(field)) {

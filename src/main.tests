@@ -3,7 +3,7 @@ import system
 import server/scenarios { CommandResult, run_command, write_file }
 import ./expected { Expected, log_name }
 import ./helpers { log_text }
-import ./model { Layout, Op, Run, Step, busy_steps, idle_limit, with_notes }
+import ./model { Client, Field, Layout, Note, Op, Run, Step, busy_steps, idle_limit, with_notes }
 
 fn with_tool(scene: fn()) {
   files: [(Str, [u8])] = [
@@ -1041,10 +1041,11 @@ test "--ignore is refused with a name that no field could have" with scenarios {
 }
 
 // Checks what --fields adds to the report of the toy database's logs, and returns that.
-fn checked_edits(drawn: Run, lists_all: Bool) -> Text {
+fn checked_edits(drawn: Run, lists_all: Bool, ignored: [Field] = []) -> Text {
   run = drawn.without_stray_rollbacks()
-  added = added_by_fields(prepare(run, lists_all)).stdout
-  expect without_layout(added) == Expected(run).lost_edits()
+  ignoring = ignored.map(field => "--ignore {field.name}").join(" ")
+  added = added_by_fields(prepare(run, lists_all), ignoring: ignoring).stdout
+  expect without_layout(added) == Expected(run).lost_edits(ignored)
   added
 }
 
@@ -1053,17 +1054,20 @@ test "lists the toy database's lost edits, for any steps" (run: Run, lists_all: 
   with_tool(() => { _ = checked_edits(run, lists_all) })
 }
 
+// Half of these have an update that misses many commits, and then more commits.
+fn busy_run_with_notes(seed: Int, autocommit: Bool) -> Run {
+  others = busy_steps(seed + 1).filter(step => step.client is not :a)
+  start = steps_of_a([:begin, :read(:x)]) + others + steps_of_a([:write(:x), :commit])
+  steps = if seed % 4 < 2 { start + busy_steps(seed) } else { busy_steps(seed) }
+  Run { steps: with_notes(steps, seed), layout: Layout.all[seed % 3], autocommit }
+}
+
 test "lists the toy database's lost edits, for busy logs" with scenarios {
   autocommit = each(false, true)
   with_tool(() => {
     var printed = ""
     for seed in 0..400 {
-      // Half of the logs have an update that misses many commits, and then more commits.
-      others = busy_steps(seed + 1).filter(step => step.client is not :a)
-      start = steps_of_a([:begin, :read(:x)]) + others + steps_of_a([:write(:x), :commit])
-      steps = if seed % 4 < 2 { start + busy_steps(seed) } else { busy_steps(seed) }
-      run = Run { steps: with_notes(steps, seed), layout: Layout.all[seed % 3], autocommit }
-      printed += checked_edits(run, lists_all: seed % 2 == 0)
+      printed += checked_edits(busy_run_with_notes(seed, autocommit), lists_all: seed % 2 == 0)
     }
 
     // Otherwise the comparison would show little.
@@ -1072,6 +1076,72 @@ test "lists the toy database's lost edits, for busy logs" with scenarios {
       "unknown from", "unsure what", "lost no edit",
     ] {
       expect printed.count(phrase) >= 5
+    }
+  })
+}
+
+test "ignores the toy database's fields, for any steps" (
+  run: Run,
+  lists_all: Bool,
+  ignored: List<Field>,
+) with scenarios {
+  with_tool(() => { _ = checked_edits(run, lists_all, ignored) })
+}
+
+// The four lines of each entry for this field.
+fn entries_for(field: Field, added: Str) -> List<Text> {
+  lines = added.lines()
+  var entries = List<Text>()
+  for at, line in lines {
+    if line.starts_with("  wrote  {field.name}=") { entries.push(lines[at - 3..at + 1].join("\n")) }
+  }
+
+  entries
+}
+
+test "ignoring one field leaves the other's entries as they were, for busy logs" with scenarios {
+  (ignored, other) = each((Field.m, Field.n), (Field.n, Field.m))
+  autocommit = each(false, true)
+  with_tool(() => {
+    var kept = 0, dropped = 0
+    for seed in 0..150 {
+      run = busy_run_with_notes(seed, autocommit)
+      before = checked_edits(run, lists_all: false)
+      after = checked_edits(run, lists_all: false, ignored: [ignored])
+      expect entries_for(other, after) == entries_for(other, before)
+      expect entries_for(ignored, after).is_empty()
+      kept += entries_for(other, before).size
+      dropped += entries_for(ignored, before).size
+    }
+
+    expect kept >= 20 and dropped >= 20  // Otherwise the comparison would show little.
+  })
+}
+
+// Busy logs seldom overlap a lost update, so this tries every note on two writes that do.
+test "ignores the toy database's fields when writes overlap an update" with scenarios {
+  ignored: List<Field> = each([], [:m], [:n], [:n, :m])
+  notes = [Note {}, Note { m: :q }, Note { n: :q }, Note { m: :q, n: :q }]
+  with_tool(() => {
+    for number in 0..notes.size.pow(4) {
+      chosen = List.filled_by(4, digit => notes[number / notes.size.pow(digit) % notes.size])
+      script: List<(Client, Op, Note)> = [
+        (:a, :read(:x), Note { m: :p }),
+        (:b, :write(:x), chosen[0]),
+        (:b, :commit, Note {}),
+        (:a, :write(:x), chosen[1]),
+        (:b, :write(:x), chosen[2]),
+        (:b, :commit, Note {}),
+        (:c, :write(:x), chosen[3]),
+        (:c, :commit, Note {}),
+        (:a, :commit, Note {}),
+      ]
+      steps = script.map(((client, op, note)) => Step { client, op, wait: :no_time, note })
+      _ = checked_edits(
+        Run { steps, layout: :single, autocommit: false },
+        lists_all: false,
+        ignored: ignored,
+      )
     }
   })
 }
