@@ -3,10 +3,11 @@
 set -eu
 
 # Runs the program on the statements that an awk program logs, and checks its counts of edits.
+# A fourth argument has more options.
 check() {
   awk "function say(text) { print \"2027-01-06T09:00:00Z\", text } BEGIN { $3 }" > in.log
   code=0
-  timeout 30 "$PROGRAM" --fields in.log > out || code=$?
+  timeout 30 "$PROGRAM" --fields ${4-} in.log > out || code=$?
   [ "$code" = 1 ] || { echo "$1: exit code $code, where 124 means too slow"; exit 1; }
   [ "$(sed -n 3p out)" = "$2" ] || { echo "$1: $(sed -n 3p out)"; exit 1; }
 }
@@ -39,3 +40,9 @@ check "commits of many fields" "100,000 lost edits, 100,000 unchanged since. 0 u
   say("b commit")
   for (n = 1; n <= 100000; n++) { say("a write x f" n "=1") }
   say("a commit")'
+
+check "a race that only ignored writes overlap" "0 lost edits, 0 unchanged since. 0 unsure. Ignoring seen." '
+  for (n = 1; n <= 50000; n++) { say("c" n " read hot seen=0") }
+  say("web write hot seen=web"); say("web commit")
+  for (n = 1; n <= 50000; n++) { say("c" n " write hot seen=" n) }
+  for (n = 1; n <= 50000; n++) { say("c" n " commit") }' "--ignore seen"
