@@ -125,6 +125,7 @@ pub fn Commits.new(versions: Versions, ignored: Names, row: Str) -> Commits {
     }
 
     noted = fields_of(history.statement(version.write).note)
+    prove may_edit(history, ignored, row, version) == not are_all_ignored(noted, ignored)
     if not are_all_ignored(noted, ignored) { edits.push(version) }
     match noted {
       some(fields) => add_mentions(version, fields, edit trails)
@@ -151,6 +152,10 @@ pub fn Commits.new(versions: Versions, ignored: Names, row: Str) -> Commits {
 
 // A note without fields may have set anything, so it can't be ignored.
 fn are_all_ignored(noted: Fields?, ignored: Names) -> Bool {
+  claim result
+    == (noted is some(fields)
+      and every name: [u8] { fields.get(name) is none or ignored.has(name) })
+
   noted is some(fields) and fields.all((name, _) => ignored.has(name))
 }
 

@@ -428,3 +428,69 @@ pub proof fn overwritten_edits_are_not_cleared(
 
   claim not is_finding(history, ignored, update, :no_edit)
 }
+
+proof fn one_sequel(
+  history: History,
+  row: Str,
+  name: [u8],
+  lost: Mention,
+  wrote: Mention,
+  a: Sequel,
+  b: Sequel,
+) {
+  require is_sequel(history, row, name, lost, wrote, a)
+    and is_sequel(history, row, name, lost, wrote, b)
+
+  claim a == b
+}
+
+proof fn one_entry_for_a_field(history: History, update: Update, a: Entry, b: Entry) {
+  require is_entry(history, update, a) and is_entry(history, update, b) and a.name == b.name
+
+  claim a == b
+
+  prove a.wrote == b.wrote
+  prove a.lost == b.lost
+  prove a.was == b.was
+
+  one_sequel(history, update.row, a.name, a.lost, a.wrote, a.sequel, b.sequel)
+}
+
+// The harm: ignoring some fields hides or alters another field's entry. The two sets can be any, so
+// it doesn't add an entry either.
+pub proof fn other_entries_stay(
+  history: History,
+  update: Update,
+  ignored: Names,
+  entries: List<Entry>,
+  entry: Entry,
+  now_ignored: Names,
+  now: Finding,
+) {
+  require is_update(history, update)
+  require is_finding(history, ignored, update, :entries(entries)) and entries.has(entry)
+  require is_finding(history, now_ignored, update, now) and not now_ignored.has(entry.name)
+
+  claim now is :entries(kept) and kept.has(entry)
+
+  prove needs_entry(history, update, entry.name)
+
+  if now is :entries(kept) {
+    prove every other in kept {
+      if other.name == entry.name { other == entry }
+    } by {
+      if other.name == entry.name { one_entry_for_a_field(history, update, other, entry) }
+    }
+  }
+}
+
+// The harm: an update is unsure because of an ignored field. Some write to its row, between its
+// read and its commit, has to be blank or to name another field.
+pub proof fn ignored_fields_leave_no_doubt(history: History, ignored: Names, update: Update) {
+  require is_update(history, update) and is_finding(history, ignored, update, :unsure)
+
+  claim any version: Version {
+    may_edit(history, ignored, update.row, version)
+      and update.reading < version.commit <= update.version.commit
+  }
+}
