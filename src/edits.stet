@@ -450,8 +450,6 @@ proof fn one_entry_for_a_field(history: History, update: Update, a: Entry, b: En
   claim a == b
 
   prove a.wrote == b.wrote
-  prove a.lost == b.lost
-  prove a.was == b.was
 
   one_sequel(history, update.row, a.name, a.lost, a.wrote, a.sequel, b.sequel)
 }
