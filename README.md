@@ -183,6 +183,10 @@ Proved, for any run that doesn't crash or run out of memory:
   or a field to be unchanged since, only if the notes show that. A write that didn't survive never
   supplies a value or counts as a repair. Splitting a note into fields is only tested, and so is that
   each entry comes once and in order.
+- **Ignored fields.** Given the names, an ignored field gets no entry, and ignoring it never hides or
+  alters another field's. An update isn't unsure if it, and all that was committed to its row since its
+  read, named only ignored fields. Taking the names from the command line, and refusing a wrong use of
+  `--ignore`, are only tested.
 - **Idle transactions.** Each pause in an open transaction is found, once, exactly when it lasted for
   `--idle` or longer.
 - **The exit code.** After a report, it's 1 if an update was lost and 0 if none was, unless the report
@@ -193,9 +197,9 @@ Proved, for any run that doesn't crash or run out of memory:
 The proofs stop where the findings become text. That each one is printed, with the right words, counts
 and warnings, is only tested. The tests run generated logs through a toy database, and compare every
 line of the report and the exit code with what happened there. Those logs come in several files, and
-have ties and times to the nanosecond. They're run with and without `--fields`, to test that it only
-adds its line and its section. Padding, wrapping, escaping, dates and error messages have smaller tests
-of their own.
+have ties and times to the nanosecond. They're run with and without `--fields` and `--ignore`, to test
+that those only affect the third line and the lost edits. Padding, wrapping, escaping, dates and error
+messages have smaller tests of their own.
 
 The whole log is held in memory: 3 million lines took 2 seconds and 800 MB. If many transactions
 race for one row, the report can still outgrow the log, and with `--all` it can be far larger.
