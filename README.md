@@ -159,34 +159,33 @@ can't make an update unsure. The third line ends by naming what's ignored, once 
 ## How it's checked
 Proved, for any run that doesn't crash or run out of memory:
 - **Reading.** Blank lines and comments are ignored. Any other line gives one statement, or else an
-  error. After a bad line or a failed read there's no report, and the exit code is 2. Splitting each
-  log into lines, numbering them, and what a line's time and words mean are only tested.
-- **Merging.** Each statement is kept once, in time order, with ties in the order of the input. One
-  connection's statements are never reordered.
+  error. After a bad line or a failed read there's no report, and the exit code is 2.
+- **Merging.** Each statement is kept once, in time order, with ties in the order that they were read.
+  One connection's statements are never reordered.
 - **Transactions.** Every statement is in exactly one, on its own connection. A transaction has all
-  that its connection did, up to its commit, rollback or disconnect. Under `--autocommit`, a statement
-  outside `begin` is a whole transaction, unless the rule above finds that its `begin` is missing.
-  Nothing else commits without a `commit`. The merged log is refused, with no report and exit code 2,
-  exactly when it has a `rollback to` outside a transaction, and the first is the one that's blamed.
+  that its connection did, up to its commit, rollback or disconnect.
+- **Autocommit.** With `--autocommit`, a statement outside `begin` is a whole transaction, unless the
+  log seems to start after its `begin`, as described above. Nothing else commits without a `commit`.
+  A `rollback to` outside a transaction means no report and exit code 2, and the first one is blamed.
+  Once the logs are merged, nothing else makes it refuse them.
 - **Rollbacks.** A write survives exactly when its transaction committed, and no rollback to a
   savepoint undid it. Such a rollback undoes just the writes since its savepoint, by the rules in
-  NOTES.md for reused, released and unknown names. If a `rollback` is a connection's first `begin`,
-  `commit`, `rollback` or `disconnect`, then none of its earlier writes survives, in either mode.
-- **Reads.** A read saw its transaction's latest standing write to the row, or else the latest
-  committed one.
+  NOTES.md for reused, released and unknown names. A connection's first `rollback` undoes all its earlier
+  writes if no `begin`, `commit` or `disconnect` came before it, even with `--autocommit`.
+- **Reads.** A read is taken to have seen its transaction's latest write to the row that hadn't been
+  undone, or else the latest committed one.
 - **Lost updates.** An update is found to be lost, once, exactly when another transaction committed a
-  surviving write to the row between the update's read and its last surviving write. Reading the row
-  again saves it, unless that only shows the transaction its own write. All the writes that it missed
-  are found, and so is the latest one that overlaps an update.
-- **Lost edits.** Given each note's fields, every lost update gets the entries, or the one line, that
-  the rules above give, with the right values, places and endings. So it's found to have lost no edit,
-  or a field to be unchanged since, only if the notes show that. A write that didn't survive never
-  supplies a value or counts as a repair. Splitting a note into fields is only tested, and so is that
-  each entry comes once and in order.
-- **Ignored fields.** Given the names, an ignored field gets no entry, and ignoring it never hides or
-  alters another field's. An update isn't unsure if it, and all that was committed to its row since its
-  read, named only ignored fields. Taking the names from the command line, and refusing a wrong use of
-  `--ignore`, are only tested.
+  surviving write to the row between the update's read and its last surviving write. If it read the row
+  again, the later read is the one that counts, unless that only showed it its own write. All the
+  writes that it missed are found, and so is the latest one that overlaps an update.
+- **Lost edits.** Every lost update gets the entries, or the one line, that the rules above give, with
+  the right values and places, and what became of each field. A write that didn't survive never
+  supplies a value or counts as a repair. `lost no edit` and `unchanged since` are said only if the
+  notes' fields show it. That leaves out ignored fields, and any word that isn't part of a field: a lost
+  change from `city=New York` to `city=New Orleans`, with no double quotes, gets `lost no edit`.
+- **Ignored fields.** An ignored field gets no entry, and ignoring it never hides or alters another
+  field's. An update isn't unsure if it, and all that was committed to its row since its read, named
+  only ignored fields.
 - **Idle transactions.** Each pause in an open transaction is found, once, exactly when it lasted for
   `--idle` or longer.
 - **The exit code.** After a report, it's 1 if an update was lost and 0 if none was, unless the report
@@ -194,12 +193,18 @@ Proved, for any run that doesn't crash or run out of memory:
 - **Timelines.** The statements chosen for one include the stale read, both writes and both commits,
   and each is given its own transaction's column.
 
-The proofs stop where the findings become text. That each one is printed, with the right words, counts
-and warnings, is only tested. The tests run generated logs through a toy database, and compare every
-line of the report and the exit code with what happened there. Those logs come in several files, and
-have ties and times to the nanosecond. They're run with and without `--fields` and `--ignore`, to test
-that those only affect the third line and the lost edits. Padding, wrapping, escaping, dates and error
-messages have smaller tests of their own.
+What comes before and after those steps is only tested:
+- **The input.** Reading every log that's named, in that order, and splitting it into numbered lines.
+  Understanding a line's time and words, and splitting a note into fields. Taking `--all`, `--fields`
+  and `--ignore` from the command line, and refusing a wrong use of `--ignore`.
+- **The report.** Printing each finding, with the right words, counts and warnings, and giving each
+  entry once and in order.
+
+The tests run generated logs through a toy database, and compare every line of the report and the exit
+code with what happened there. Those logs come in several files, and have ties and times to the
+nanosecond. They're run with and without `--fields` and `--ignore`, to test that those only affect the
+third line and the lost edits. Padding, wrapping, escaping, dates and error messages have smaller tests
+of their own.
 
 The whole log is held in memory: 3 million lines took 2 seconds and 800 MB. If many transactions
 race for one row, the report can still outgrow the log, and with `--all` it can be far larger.
