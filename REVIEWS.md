@@ -60,3 +60,58 @@ rule, apart from the conflict in 8. Below, `;` separates lines, and times are le
    `a read x seen=1; b write x seen=2 p=1; b commit; a write x seen=3 p=1; a commit`. It has `0 unsure`,
    but with `--ignore seen` it's `unsure what line 4 overwrote`. The ticket and rule 9 conflict here, as
    the open questions in NOTES.md say.
+
+## 2027-01-07, at 1d21aa8
+**No bug found.** This review looked where the one above didn't.
+
+Tried, on the built program:
+- 60,000 random runs against a new model, comparing the whole report byte for byte, any error and the
+  exit code. That takes in timelines, shortened lists, pauses, warnings and `--all`. About 42,000 used
+  `--autocommit`. They had one to three logs, connections that carry on in the next log, ties, time
+  zones, and dates from the first century to the 9900s. All agreed.
+- All three line ends on each side of a read buffer's likely edges, and a pipe that gives one byte at a
+  time, with a byte-order mark. UTF-16, a tail of NUL bytes and a folder are each refused.
+- 3,000 timelines with wide, combining and invisible characters. Wrapping dropped nothing but spaces.
+- A million pauses, a million warnings, 500,000 missing `begin`s, 20,000 `--ignore`s, and one very long
+  note among 10,000 short rows of each table. None took 3 s. With 2,000 connections racing past one
+  100 KB note, a 311 KB log gave a 532 MB report in 6 s. README.md warns that a race can outgrow the log.
+
+### For the owner to decide
+These are in addition to the eight above, and are written the same way. Each was seen, and none breaks a
+written rule. Items 9 to 12 use `--fields`.
+
+9. **An edit that nobody repaired can drop out of `unchanged since`.** Take `a read x p=1; c read x p=1;
+   b write x p=2; b commit; a write x p=1; a commit; c write x p=3; c commit`. The entry for `p=2` says
+   `changed at line 7`, and line 7 gets `lost no edit`. But c never saw `p=2` either, so the change was
+   no repair. Should the entry say when the later write was itself a lost update? An entry also drops
+   out, with `0 unsure`, if a later commit is blank (`unknown from`) or only respells `1` as `"1"`.
+10. **Adding or clearing a field gets `lost no edit`, if notes leave out empty fields.** Take
+    `a read x city=A; b write x city=A email=e; b commit; a write x city=B; a commit`, where each write
+    is of the whole row, so the email is gone. It's the same if b clears a phone and a writes it back.
+    README.md's example of this limit is an application that logs only changes, and this one logs all
+    that the row holds. Should README.md say to log an empty field as `email=`?
+11. **Unquoted text that looks like a field or a quote can hide another field's loss.** Take
+    `a read x phone=1; b write x phone=2 memo=old phone=1 is dead; b commit; a write x phone=1; a commit`.
+    The memo has the last mention, so it's `lost no edit`. And in `w=5" price=1 h=3"`, the inch marks make
+    it all one field, so `--ignore w` gives `lost no edit` for a lost price.
+12. **A lone CR in a customer's text starts a new statement, even between quotes.** Usually that's an
+    error, so one note stops the whole report. But if the text goes on `TIME a rollback`, another CR and
+    `#`, the lost update vanishes, with no warning and exit code 0. The owner asked for CR to end a line.
+    Should README.md say that the logger has to escape CR and LF?
+13. **More ways to get `0 lost updates` and exit code 0 for a real one.** With no warning:
+    - `--autocommit` is forgotten. In `a begin; a read x; b write x; a write x; a commit`, b is just
+      counted as `still open`, and is listed only if its pause reaches `--idle`.
+    - Two logs' clocks differ. Moving one back by 30 ms hid a race. README.md only warns of ties.
+    - One row is spelled in two ways, such as `X` and `x`.
+    - `--ignore`'s name is left out, as by an empty shell variable. `--fields --ignore app.log` then
+      ignores a field called `app.log`, and reads standard input. If that's empty, it's `0 statements`.
+
+    With a warning: under `--autocommit`, a pool's first `commit` moves the connection's earlier commits
+    to that line, as in `a begin; a read x; b write x; a write x; a commit; b commit`.
+14. **More false findings, with no warning.**
+    - Under `--autocommit`, `b begin; b read x; a write x; a begin; a rollback; b write x; b commit` is a
+      lost update, even if a's write was in a cut transaction that the rollback undid. The owner has
+      already settled this as a limit.
+    - A row's name has a space. `customers 42` and `customers 43` are then one row, with different notes.
+    - One log ends before another. A transaction that's open when its log ends at 09:00 is `idle for
+      8h0m0s` if another log runs to 17:00.
