@@ -704,6 +704,31 @@ test "lists each field that was lost, with quotes and all" with scenarios {
   })
 }
 
+test "a value runs on to the next field, with its spacing" with scenarios {
+  with_tool(() => {
+    input = log_text("""
+      wait 1; a read x loaded city=New York name='Ann Lee' tier=1;
+      b write x saved city=New Orleans name='Ann  Ray'  tier=1; b commit;
+      a write x city=New York name='Ann Lee' tier=2; a commit;
+      c write x city=New Orleans name='Ann Ray'; c commit
+      """)
+    expect added_by_fields("", input) == reported(1, """
+      2 lost edits, 0 unchanged since. 0 unsure.
+
+      Lost edits
+      ==========
+      x: put back, restored at line 6
+        was    city=New York
+        lost   city=New Orleans  (line 2)
+        wrote  city=New York  (line 4)
+      x: put back, changed at line 6
+        was    name='Ann Lee'
+        lost   name='Ann  Ray'  (line 2)
+        wrote  name='Ann Lee'  (line 4)
+      """)
+  })
+}
+
 test "every missed commit counts, even those that a timeline leaves out" with scenarios {
   with_tool(() => {
     input = log_text("""
@@ -903,6 +928,22 @@ test "an update whose entries were all ignored lost no edit" with scenarios {
       Lost edits
       ==========
       customers/42: line 4 lost no edit
+      """)
+  })
+}
+
+test "all the words of an ignored field's value are ignored" with scenarios {
+  with_tool(() => {
+    input = log_text("""
+      wait 1; a read x seen=6 Jan city=New York; b write x seen=7 Jan city=New York; b commit;
+      a write x seen=8 Feb   city=New Delhi; a commit
+      """)
+    expect added_by_fields("", input, "--ignore seen") == reported(1, """
+      0 lost edits, 0 unchanged since. 0 unsure. Ignoring seen.
+
+      Lost edits
+      ==========
+      x: line 4 lost no edit
       """)
   })
 }
