@@ -277,9 +277,9 @@ fn Expected.edits(self, ours: Write, ignored: [Field]) -> List<Text> {
     kind = if was is none { "unsure" } else if was == wrote { "put back" } else { "clash" }
     lines += [
       "{ours.row.name}: {kind}, {@sequel(later, field, lost, wrote)}",
-      if was is some(value) { "was {field.name}={value.name}" } else { "was unknown" },
-      "lost {field.name}={lost.name} ({@place(lost_at)})",
-      "wrote {field.name}={wrote.name} ({@place(wrote_at)})",
+      if was is some(value) { "was {field.name}={value.text}" } else { "was unknown" },
+      "lost {field.name}={lost.text} ({@place(lost_at)})",
+      "wrote {field.name}={wrote.text} ({@place(wrote_at)})",
     ]
   }
 

@@ -31,6 +31,41 @@ test "the last mention gives the value, and names are compared exactly" {
   expect fields_of(concat([[0xe8], "=1 ", [0xe9], "=2"]))?.size == 2
 }
 
+// Words that aren't fields, though some come close.
+table Word     | text: Str {
+  plain        | "York"
+  no_name      | "=1"
+  quoted_name  | `"a"=1`
+  quoted_field | `"x a=1 "`
+  backslash    | `\`
+  form_feed    | "\u{c}"
+}
+
+table Gap | text: Str {
+  space   | " "
+  tab     | "\t"
+  wide    | " \t "
+}
+
+// The value starts with `first`, or else with nothing. `gap` comes after the whole value.
+data Logged { name: u8, first: Word?, rest: List<(Gap, Word)>, gap: Gap }
+
+test "every value is read back whole" (remarks: List<(Word, Gap)>, logged: List<Logged>) {
+  var note = remarks.map(((word, gap)) => "{word.text}{gap.text}").join("")
+  var wanted = Map<Text, Text>()
+  for field in logged {
+    name = "f{field.name % 4}"
+    rest = field.rest.map(((gap, word)) => "{gap.text}{word.text}").join("")
+    value = "{field.first?.text else ""}{rest}"
+    note += "{name}={value}{field.gap.text}"
+    wanted[name] = value
+  }
+
+  found = fields_of(note) else Map()
+  expect found.size == wanted.size
+  for name, value in wanted { expect found.get(name) == value.bytes }
+}
+
 // Takes one word at a time, and jumps over each quoted part.
 fn plain_fields(note: [u8]) -> Map<List<u8>, List<u8>> {
   var fields = Map<List<u8>, List<u8>>(), at = 0

@@ -15,7 +15,13 @@ pub type Client = a | b | c
 pub type Row = x | y
 pub type Name = s | t
 pub type Field = m | n
-pub type Value = p | q | r
+
+// These differ only after their first word.
+pub table Value | text: Str {
+  p             | "v"
+  q             | "v q"
+  r             | "v r"
+}
 
 pub type Op =
   | begin
@@ -48,7 +54,7 @@ pub fn Note.get(self, field: Field) -> Value? {
 }
 
 fn Note.text(self) -> Text {
-  Field.all.reversed().filter_map(field => " {field.name}={(try @get(field)).name}").join("")
+  Field.all.reversed().filter_map(field => " {field.name}={(try @get(field)).text}").join("")
 }
 
 fn Step.spell(self, name: Name) -> Text {
