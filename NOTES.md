@@ -30,6 +30,7 @@
 12. Ignoring one field never hides or alters another field's entry.
 13. `--ignore` changes only the third summary line and the "Lost edits" section. Every timeline stays,
     and so does the exit code.
+14. A value includes every word up to the next field.
 
 ## Other rules
 - The log's format is the one in README.md. Only a line end ends a note or a comment, even if it
@@ -63,6 +64,7 @@
 - A line that can't be read is named ahead of any `rollback to` with no transaction open.
 - Transactions are numbered in the order that they started, and times are shown in UTC.
 - Under `--fields`, a backslash outside quotes is an ordinary character, and a value can be empty.
+- In `a= b`, the value starts with its space, so it differs from `a=b`.
 - White space at either end of a note, even a form feed, isn't part of it, and so isn't in a field.
 - A blank commit is blank for every field, even one that another of its writes names.
 - The first missed commit to set a field counts as changing it, whatever an earlier commit had set.

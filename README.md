@@ -105,8 +105,10 @@ customers/42: put back, unchanged since
 
 Spaces and tabs split a note into words, except between double quotes, where a backslash escapes the
 next character. A field is a word `NAME=VALUE`, split at its first `=`, whose name isn't empty and has
-no double quote. Other words are ignored, and a note with an unclosed quote has no fields. In a note or
-a commit, the last mention gives the value and its place.
+no double quote. Its value runs on over any other words, up to the next field or the note's end, as in
+`city=New York`. It keeps the spacing between those words, but not after the last. Words before the
+first field are passed over, and a note with an unclosed quote has no fields. In a note or a commit, the
+last mention gives the value and its place.
 
 Each lost update is checked on every field that both its own commit and a commit that it missed set:
 - `was` is from the stale read's note, unless that read saw its own write. Failing that, it's from the
@@ -134,6 +136,8 @@ It can only go by the notes:
 - A commit sets only the fields that its surviving writes to the row name. If your application writes
   whole rows but logs only what it changed, an edit can be lost and the report say `lost no edit`.
 - If one of those writes has no fields, the commit is *blank*: it may have set anything.
+- A remark after a value becomes part of it, so `n=1 by hand` differs from `n=1`. Put remarks first.
+- Free text that has `=` needs double quotes. In `memo=old phone=1 is dead`, `phone` is a field.
 - Names and values are compared byte for byte, quotes included. So `1`, `1.0` and `"1"` all differ, and
   so can two values that are both shown as U+FFFD.
 - `unchanged since` covers the commits in the logs, up to their end. Later reads aren't looked at.
@@ -181,8 +185,7 @@ Proved, for any run that doesn't crash or run out of memory:
 - **Lost edits.** Every lost update gets the entries, or the one line, that the rules above give, with
   the right values and places, and what became of each field. A write that didn't survive never
   supplies a value or counts as a repair. `lost no edit` and `unchanged since` are said only if the
-  notes' fields show it. That leaves out ignored fields, and any word that isn't part of a field: a lost
-  change from `city=New York` to `city=New Orleans`, with no double quotes, gets `lost no edit`.
+  notes' fields show it. That leaves out ignored fields, and any words before a note's first field.
 - **Ignored fields.** An ignored field gets no entry, and ignoring it never hides or alters another
   field's. An update isn't unsure if it, and all that was committed to its row since its read, named
   only ignored fields.

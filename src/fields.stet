@@ -16,12 +16,22 @@ table quoting_after(quoting: Quoting, byte: u8) -> Quoting {
   :escaped | _    => :inside
 }
 
-// Returns none if a quote is left open. Two blanks in a row have an empty word between them.
-fn split_words(note: [u8]) -> List<[u8]>? {
-  var words = List<[u8]>(), start = 0, quoting = Quoting.outside
+const blanks = ascii_set(" \t")
+const not_in_names = ascii_set("=\" \t")
+
+// Whether any note could have a field of this name.
+pub fn is_name(name: [u8]) -> Bool { not name.is_empty() and name.find_in(not_in_names) is none }
+
+fn starts_with_field(text: [u8]) -> Bool {
+  text.find_in(not_in_names) is some(end) and end > 0 and text[end] == '='
+}
+
+// Cuts a note before each word that's a field. Returns none if a quote is left open.
+fn split_before_fields(note: [u8]) -> List<[u8]>? {
+  var parts = List<[u8]>(), start = 0, quoting = Quoting.outside
   for at, byte in note {
-    if quoting is :outside and byte is ' ' | '\t' {
-      words.push(note[start..at])
+    if quoting is :outside and blanks.has(byte) and starts_with_field(note[at + 1..]) {
+      parts.push(note[start..at])
       start = at + 1
     }
 
@@ -29,24 +39,20 @@ fn split_words(note: [u8]) -> List<[u8]>? {
   }
 
   if quoting is not :outside { return none }
-  words.push(note[start..])
-  words
+  parts.push(note[start..])
+  parts
 }
 
-// Whether any note could have a field of this name.
-pub fn is_name(name: [u8]) -> Bool {
-  not name.is_empty() and not name.any(byte => byte is '=' | '"' | ' ' | '\t')
-}
-
-// Returns none if the note has no fields. A name's last mention gives its value.
+// Returns none if the note has no fields. A value runs on to the next field, and a name's last
+// mention gives its value.
 pub fn fields_of(note: [u8]) -> Fields? {
   claim never panics
   claim terminates
 
   var fields: Fields = Map()
-  for word in try split_words(note) {
-    (name, some(value)) = word.cut('=') else continue
-    if not name.is_empty() and not name.has('"') { fields[name] = value }
+  for part in try split_before_fields(note) {
+    (name, some(value)) = part.trim_chars(blanks).cut('=') else continue
+    if is_name(name) { fields[name] = value }
   }
 
   if fields.is_empty() { none } else { fields }

@@ -8,7 +8,7 @@ test "spaces and tabs split a note, and a field is split at its first =" {
   expect shown("a=1\u{c}b=2\u{a0}c=3") == "a:1\u{c}b=2\u{a0}c=3"
 }
 
-test "other words are ignored" {
+test "words before the first field are passed over" {
   expect shown(`sold =1 "a"=2 "b=3" c"="4 d=5`) == "d:5"
   expect shown("") == "none"
 }
@@ -69,6 +69,7 @@ test "every value is read back whole" (remarks: List<(Word, Gap)>, logged: List<
 // Takes one word at a time, and jumps over each quoted part.
 fn plain_fields(note: [u8]) -> Map<List<u8>, List<u8>> {
   var fields = Map<List<u8>, List<u8>>(), at = 0
+  var latest: (List<u8>, Int)? = none  // The latest field's name, and where its value starts.
   while at < note.size {
     start = at
     while at < note.size and note[at] is not ' ' | '\t' {
@@ -86,8 +87,10 @@ fn plain_fields(note: [u8]) -> Map<List<u8>, List<u8>> {
 
     word = note[start..at]
     if word.find_where(byte => byte is '=' | '"') is some(cut) and cut > 0 and word[cut] == '=' {
-      fields[word[..cut]] = word[cut + 1..]
+      latest = (word[..cut], start + cut + 1)
     }
+
+    if not word.is_empty() and latest is some((name, from)) { fields[name] = note[from..at] }
 
     at += 1
   }

@@ -46,3 +46,9 @@ check "a race that only ignored writes overlap" "0 lost edits, 0 unchanged since
   say("web write hot seen=web"); say("web commit")
   for (n = 1; n <= 50000; n++) { say("c" n " write hot seen=" n) }
   for (n = 1; n <= 50000; n++) { say("c" n " commit") }' "--ignore seen"
+
+check "values of many words" "1 lost edit, 1 unchanged since. 0 unsure." '
+  long = "word \t "
+  for (n = 0; n < 18; n++) { long = long long }
+  say("a read x n=" long "1"); say("b write x n=" long "2"); say("b commit")
+  say("a write x n=" long "1"); say("a commit")'
