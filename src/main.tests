@@ -751,6 +751,26 @@ test "every missed commit counts, even those that a timeline leaves out" with sc
   })
 }
 
+test "an overlap makes an update unsure, even if it has entries" with scenarios {
+  with_tool(() => {
+    input = log_text("""
+      wait 1; a read x phone=1 city=Leeds; b write x phone=2; b commit;
+      c write x phone=3 city=York; a write x phone=1 city=Leeds; c commit; a commit
+      """)
+    expect added_by_fields("", input) == reported(1, """
+      1 lost edit, 1 unchanged since. 1 unsure.
+
+      Lost edits
+      ==========
+      x: put back, unchanged since
+        was    phone=1
+        lost   phone=2  (line 2)
+        wrote  phone=1  (line 5)
+      x: unsure what line 5 overwrote
+      """)
+  })
+}
+
 test "only surviving writes set fields, and a commit's last mention wins" with scenarios {
   with_tool(() => {
     input = log_text("""
