@@ -429,6 +429,22 @@ pub proof fn overwritten_edits_are_not_cleared(
   claim not is_finding(history, ignored, update, :no_edit)
 }
 
+// The harm: an update's entries are taken for all that it lost, though another transaction
+// committed an edit between its write and its commit.
+pub proof fn overlapped_updates_are_unsure(
+  history: History,
+  ignored: Names,
+  update: Update,
+  finding: Finding,
+  theirs: Version,
+) {
+  require is_update(history, update) and is_finding(history, ignored, update, finding)
+  require may_edit(history, ignored, update.row, theirs)
+  require update.version.write < theirs.commit < update.version.commit
+
+  claim finding is :unsure
+}
+
 proof fn one_sequel(
   history: History,
   row: Str,

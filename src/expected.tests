@@ -257,11 +257,11 @@ fn Expected.edits(self, ours: Write, ignored: [Field]) -> List<Text> {
 
   counted = Field.all.filter(field => not ignored.has(field))
   overlapping = commits.filter(commit => ours.at < commit.at < own.at)
-  var is_in_doubt = overlapping.any(commit => {
+  is_overlapped = overlapping.any(commit => {
     commit.first_blank is not none or counted.any(field => commit.sets.has(field))
   })
 
-  var lines = List<Text>()
+  var lines = List<Text>(), is_in_doubt = false
   for field in counted {
     (wrote, wrote_at) = own.sets.get(field) else continue
     var left: (Value, Int)? = none
@@ -283,6 +283,7 @@ fn Expected.edits(self, ours: Write, ignored: [Field]) -> List<Text> {
     ]
   }
 
+  if is_overlapped { return lines + unsure }
   if not lines.is_empty() { return lines }
   if is_in_doubt { unsure } else { ["{ours.row.name}: {@place(ours.at)} lost no edit"] }
 }
