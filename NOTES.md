@@ -1,13 +1,7 @@
 # Notes
 
 ## Open questions about the spec
-- **What if all of an update's entries were for ignored fields, but another edit may have been lost?**
-  The ticket asks for `lost no edit`, which rule 9 forbids if another field's `was` is unknown or a
-  write overlaps the update. So there it's `unsure what PLACE overwrote`, as for any update with no
-  entries.
-- **Should an overlap still make an update unsure under `--ignore`?** An ignored field can't, so a
-  write that names only ignored fields doesn't. Any other write does, whichever fields it names, as it
-  does without `--ignore`.
+None.
 
 ## Rules that must always hold
 1. Every statement belongs to exactly one transaction, on its own connection, however the lines end.

@@ -127,10 +127,13 @@ The entry then names the first later commit that's blank (`unknown from`), or se
 something other than `wrote`: `restored at` if that's `lost`, and otherwise `changed at`. With no such
 commit, it's `unchanged since`.
 
-A lost update gets the one line `unsure what PLACE overwrote` if its own commit or a missed one is
-blank, or if it has no entries but has an unknown `was` or an overlap warning. If it has no entries
-otherwise, the line is `PLACE lost no edit`. The summary's first two counts cover `put back` and
-`clash`, and its third covers both forms of `unsure`.
+A lost update gets the line `unsure what PLACE overwrote`, once, in any of these cases:
+- Its own commit or a missed one is blank. Then it has no entries.
+- It has an overlap warning. The line follows any entries, whose `lost` values may be outdated.
+- It has no entries, but has an unknown `was`.
+
+With no entries and no such line, it gets `PLACE lost no edit`. The summary's first two counts cover
+`put back` and `clash`, and its third covers both forms of `unsure`.
 
 It can only go by the notes:
 - A commit sets only the fields that its surviving writes to the row name. If your application writes
@@ -182,10 +185,11 @@ Proved, for any run that doesn't crash or run out of memory:
   surviving write to the row between the update's read and its last surviving write. If it read the row
   again, the later read is the one that counts, unless that only showed it its own write. All the
   writes that it missed are found, and so is the latest one that overlaps an update.
-- **Lost edits.** Every lost update gets the entries, or the one line, that the rules above give, with
-  the right values and places, and what became of each field. A write that didn't survive never
-  supplies a value or counts as a repair. `lost no edit` and `unchanged since` are said only if the
-  notes' fields show it. That leaves out ignored fields, and any words before a note's first field.
+- **Lost edits.** Every lost update gets the entries that the rules above give, with the right values
+  and places, and what became of each field. It's unsure just when they say so, and so whenever a write
+  overlaps it, unless that names only ignored fields. A write that didn't survive never supplies a value
+  or counts as a repair. `lost no edit` and `unchanged since` are said only if the notes' fields show
+  it. That leaves out ignored fields, and any words before a note's first field.
 - **Ignored fields.** An ignored field gets no entry, and ignoring it never hides or alters another
   field's. An update isn't unsure if it, and all that was committed to its row since its read, named
   only ignored fields.

@@ -22,10 +22,11 @@ pub data Entry {
   sequel: Sequel,
 }
 
-pub type Finding =
-  | entries(List<Entry>)  // There's at least one, and they're in the byte order of their names.
-  | unsure
-  | no_edit
+// An update lost no edit if it has no entries and isn't unsure.
+pub data Finding {
+  entries: List<Entry>,  // In the byte order of their names.
+  is_unsure: Bool,       // Whether it's reported as `unsure what PLACE overwrote`.
+}
 
 spec fn is_wrote(history: History, update: Update, name: [u8], wrote: Mention) -> Bool {
   sets(history, update.row, name, wrote) and wrote.version.commit == update.version.commit
@@ -110,6 +111,13 @@ spec fn meets_a_blank(history: History, update: Update) -> Bool {
     or any_blank(history, update.row, update.version.commit, update.version.commit + 1)
 }
 
+// Whether a write overlaps the update, other than one that names only ignored fields.
+spec fn is_overlapped(history: History, ignored: Names, update: Update) -> Bool {
+  any other: Version {
+    overlaps(history, other, update) and may_edit(history, ignored, update.row, other)
+  }
+}
+
 // Whether the missed commits left the field as it was, or the update didn't set it.
 spec fn is_unharmed(history: History, update: Update, name: [u8]) -> Bool {
   opaque
@@ -134,27 +142,20 @@ spec fn needs_entry(history: History, update: Update, name: [u8]) -> Bool {
 // Whether this is what the notes show about the update, in the fields that aren't ignored.
 pub spec fn is_finding(history: History, ignored: Names, update: Update, finding: Finding) -> Bool {
   opaque
-  lost_nothing = not meets_a_blank(history, update)
-    and (every other: Version {
-      not (overlaps(history, other, update) and may_edit(history, ignored, update.row, other))
+  Finding { entries, is_unsure } = finding
+  if meets_a_blank(history, update) { return entries.is_empty() and is_unsure }
+
+  are_unharmed = every name: [u8] { ignored.has(name) or is_unharmed(history, update, name) }
+  is_unsure
+      == (is_overlapped(history, ignored, update) or (entries.is_empty() and not are_unharmed))
+    and (every entry in entries {
+      not ignored.has(entry.name) and is_entry(history, update, entry)
     })
-    and every name: [u8] { ignored.has(name) or is_unharmed(history, update, name) }
-  match finding {
-    :no_edit => lost_nothing
-    :unsure => not lost_nothing
-      and (meets_a_blank(history, update)
-        or every name: [u8] { ignored.has(name) or not needs_entry(history, update, name) })
-    :entries(entries) => not meets_a_blank(history, update)
-      and entries.size > 0
-      and (every entry in entries {
-        not ignored.has(entry.name) and is_entry(history, update, entry)
-      })
-      and every name: [u8] {
-        if not ignored.has(name) and needs_entry(history, update, name) {
-          any entry in entries { entry.name == name }
-        }
+    and every name: [u8] {
+      if not ignored.has(name) and needs_entry(history, update, name) {
+        any entry in entries { entry.name == name }
       }
-  }
+    }
 }
 
 // Returns none if the field gets no entry.
@@ -283,7 +284,7 @@ fn judge(reads: Reads, commits: Commits, ignored: Names, update: Update) -> Find
 
   Version { commit, write } = update.version
   if commits.has_blank_in(update.reading + 1, write) or commits.has_blank_in(commit, commit + 1) {
-    return :unsure
+    return Finding { entries: [], is_unsure: true }
   }
 
   seen = fields_read(reads, update)
@@ -317,8 +318,9 @@ fn judge(reads: Reads, commits: Commits, ignored: Names, update: Update) -> Find
     }
   }
 
-  if not entries.is_empty() { return :entries(entries) }
-  if is_in_doubt or commits.has_edit_in(write, commit) { :unsure } else { :no_edit }
+  prove commits.has_edit_in(write, commit) == is_overlapped(history, ignored, update)
+  is_unsure = commits.has_edit_in(write, commit) or (entries.is_empty() and is_in_doubt)
+  Finding { entries, is_unsure }
 }
 
 // Returns one finding for each lost update.
@@ -354,11 +356,11 @@ pub proof fn only_surviving_writes_count(
   history: History,
   ignored: Names,
   update: Update,
-  entries: List<Entry>,
+  finding: Finding,
   entry: Entry,
 ) {
   require is_update(history, update)
-  require is_finding(history, ignored, update, :entries(entries)) and entries.has(entry)
+  require is_finding(history, ignored, update, finding) and finding.entries.has(entry)
 
   claim every mention in [entry.lost, entry.wrote] {
     history.survives(mention.version.write)
@@ -385,12 +387,12 @@ pub proof fn changed_fields_are_not_called_unchanged(
   history: History,
   ignored: Names,
   update: Update,
-  entries: List<Entry>,
+  finding: Finding,
   entry: Entry,
   later: Version,
 ) {
   require is_update(history, update)
-  require is_finding(history, ignored, update, :entries(entries)) and entries.has(entry)
+  require is_finding(history, ignored, update, finding) and finding.entries.has(entry)
   require is_version(history, update.row, later) and later.commit > update.version.commit
 
   claim if is_blank(history, update.row, later) { entry.sequel is not :unchanged }
@@ -408,10 +410,12 @@ pub proof fn overwritten_edits_are_not_cleared(
   history: History,
   ignored: Names,
   update: Update,
+  finding: Finding,
   name: [u8],
   theirs: Mention,
   ours: Mention,
 ) {
+  require is_finding(history, ignored, update, finding)
   require not ignored.has(name)
   require sets(history, update.row, name, theirs) and sets(history, update.row, name, ours)
   require ours.version.commit == update.version.commit
@@ -426,7 +430,7 @@ pub proof fn overwritten_edits_are_not_cleared(
   require every own: Position { not stands_at(history, own, update.reading) }
   require value_at(history, update.reading, name) is some(seen) and seen != theirs.value
 
-  claim not is_finding(history, ignored, update, :no_edit)
+  claim finding.is_unsure or not finding.entries.is_empty()
 }
 
 // The harm: an update's entries are taken for all that it lost, though another transaction
@@ -442,7 +446,7 @@ pub proof fn overlapped_updates_are_unsure(
   require may_edit(history, ignored, update.row, theirs)
   require update.version.write < theirs.commit < update.version.commit
 
-  claim finding is :unsure
+  claim finding.is_unsure
 }
 
 proof fn one_sequel(
@@ -476,32 +480,36 @@ pub proof fn other_entries_stay(
   history: History,
   update: Update,
   ignored: Names,
-  entries: List<Entry>,
+  finding: Finding,
   entry: Entry,
   now_ignored: Names,
   now: Finding,
 ) {
   require is_update(history, update)
-  require is_finding(history, ignored, update, :entries(entries)) and entries.has(entry)
+  require is_finding(history, ignored, update, finding) and finding.entries.has(entry)
   require is_finding(history, now_ignored, update, now) and not now_ignored.has(entry.name)
 
-  claim now is :entries(kept) and kept.has(entry)
+  claim now.entries.has(entry)
 
   prove needs_entry(history, update, entry.name)
 
-  if now is :entries(kept) {
-    prove every other in kept {
-      if other.name == entry.name { other == entry }
-    } by {
-      if other.name == entry.name { one_entry_for_a_field(history, update, other, entry) }
-    }
+  prove every other in now.entries {
+    if other.name == entry.name { other == entry }
+  } by {
+    if other.name == entry.name { one_entry_for_a_field(history, update, other, entry) }
   }
 }
 
 // The harm: an update is unsure because of an ignored field. Some write to its row, between its
 // read and its commit, has to be blank or to name another field.
-pub proof fn ignored_fields_leave_no_doubt(history: History, ignored: Names, update: Update) {
-  require is_update(history, update) and is_finding(history, ignored, update, :unsure)
+pub proof fn ignored_fields_leave_no_doubt(
+  history: History,
+  ignored: Names,
+  update: Update,
+  finding: Finding,
+) {
+  require is_update(history, update)
+  require is_finding(history, ignored, update, finding) and finding.is_unsure
 
   claim any version: Version {
     may_edit(history, ignored, update.row, version)

@@ -10,10 +10,10 @@ fn found(script: Str, ignoring: Str = "") -> Text {
   lost_updates = find_lost_updates(reads, find_updates(reads))
   ignored: Names = Set.of(ignoring.words().map(name => copy name.bytes))
   find_lost_edits(reads, ignored, lost_updates)
-    .map(finding => match finding {
-      :unsure => "unsure"
-      :no_edit => "no edit"
-      :entries(entries) => entries.map(entry => describe(entry)).join(", ")
+    .map(finding => {
+      var parts = finding.entries.map(entry => describe(entry))
+      if finding.is_unsure { parts.push("unsure") }
+      if parts.is_empty() { "no edit" } else { parts.join(", ") }
     })
     .join("; ")
 }
@@ -116,4 +116,11 @@ test "an overlap leaves doubt, unless each of its writes names only ignored fiel
   )
   script = race("n=1 t=1", each("t=1", "t=2"), "n=1 t=3; c write x {overlap}; c commit")
   expect found(script, ignoring: "t") == finding
+}
+
+test "an update with entries is unsure too, unless the overlap names only ignored fields" {
+  (overlap, ending) =
+    each(("t=4", ""), ("t=4 n=3", ", unsure"), ("m=3", ", unsure"), ("", ", unsure"))
+  script = race("n=1 t=1", "n=2", "n=1 t=3; c write x {overlap}; c commit")
+  expect found(script, ignoring: "t") == "n put_back 1 2@1 1@3 unchanged{ending}"
 }

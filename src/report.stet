@@ -171,17 +171,11 @@ fn Report.verdict(self) -> Text {
 fn count_edits(findings: [Finding]) -> Text {
   var lost = 0, unchanged = 0, unsure = 0
   for finding in findings {
-    match finding {
-      :entries(entries) => {
-        lost += entries.count(entry => entry.kind is not :unsure)
-        unchanged += entries.count(
-          entry => entry.kind is not :unsure and entry.sequel is :unchanged
-        )
-        unsure += entries.count(entry => entry.kind is :unsure)
-      }
-      :unsure => unsure += 1
-      :no_edit => {}
-    }
+    Finding { entries, is_unsure } = finding
+    lost += entries.count(entry => entry.kind is not :unsure)
+    unchanged += entries.count(entry => entry.kind is not :unsure and entry.sequel is :unchanged)
+    unsure += entries.count(entry => entry.kind is :unsure)
+    if is_unsure { unsure += 1 }
   }
 
   edits = lost.with_noun("lost edit", "lost edits")
@@ -196,10 +190,11 @@ fn describe_ignored(ignored: Names) -> Text {
 
 fn Report.write_finding(self, update: Update, finding: Finding, add: fn([u8]) fails io.Error) {
   row = printable(update.row)
-  match finding {
-    :entries(entries) => for entry in entries { add("{row}: {@entry_text(entry)}") }
-    :unsure => add("{row}: unsure what {@place(update.version.write)} overwrote\n")
-    :no_edit => add("{row}: {@place(update.version.write)} lost no edit\n")
+  for entry in finding.entries { add("{row}: {@entry_text(entry)}") }
+  if finding.is_unsure {
+    add("{row}: unsure what {@place(update.version.write)} overwrote\n")
+  } else if finding.entries.is_empty() {
+    add("{row}: {@place(update.version.write)} lost no edit\n")
   }
 }
 
