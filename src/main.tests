@@ -846,6 +846,34 @@ test "a blank commit may have set anything" with scenarios {
   })
 }
 
+test "a restored edit is followed to the next commit that may have changed it" with scenarios {
+  with_tool(() => {
+    input = log_text("""
+      wait 1; a begin; a read x m=1 n=1 p=1; b write x m=2 n=2 p=2; a write x m=1 n=1 p=1; a commit;
+      fix write x m=2 n=2 p=2; c begin; c write x m=1 n=1 p=1; c rollback; d write x m=2 p=1;
+      d write x n=3 p=2; d write x
+      """)
+    expect added_by_fields("--autocommit", input) == reported(1, """
+      3 lost edits, 0 unchanged since. 0 unsure.
+
+      Lost edits
+      ==========
+      x: put back, restored at line 6, then unknown from line 12
+        was    m=1
+        lost   m=2  (line 3)
+        wrote  m=1  (line 4)
+      x: put back, restored at line 6, then changed at line 11
+        was    n=1
+        lost   n=2  (line 3)
+        wrote  n=1  (line 4)
+      x: put back, restored at line 6, then changed at line 10
+        was    p=1
+        lost   p=2  (line 3)
+        wrote  p=1  (line 4)
+      """)
+  })
+}
+
 test "repairs are taken in the order of their commits" with scenarios {
   with_tool(() => {
     write_file(
@@ -872,7 +900,7 @@ test "repairs are taken in the order of their commits" with scenarios {
 
       Lost edits
       ==========
-      x: put back, restored at job.log:3
+      x: put back, restored at job.log:3, then changed at web.log:4
         was    n=1
         lost   n=2  (job.log:1)
         wrote  n=1  (web.log:2)
