@@ -404,6 +404,30 @@ pub proof fn changed_fields_are_not_called_unchanged(
   }
 }
 
+// The harm: an entry ends by saying that the edit was restored, though a commit after the restoring
+// one changed the field or may have.
+pub proof fn edits_lost_again_are_not_called_restored(
+  history: History,
+  ignored: Names,
+  update: Update,
+  finding: Finding,
+  entry: Entry,
+  repair: Version,
+  later: Version,
+) {
+  require is_update(history, update)
+  require is_finding(history, ignored, update, finding) and finding.entries.has(entry)
+  require is_version(history, update.row, repair) and entry.sequel == :restored(repair.write)
+  require is_version(history, update.row, later) and later.commit >= repair.commit
+
+  claim not is_blank(history, update.row, later)
+  claim every value: [u8] {
+    if sets(history, update.row, entry.name, Mention { version: later, value }) {
+      value == entry.lost.value
+    }
+  }
+}
+
 // The harm: an update is said to have lost no edit, though its commit replaced a value that differs
 // from the one it read. That value may have been committed before its write or after it.
 pub proof fn overwritten_edits_are_not_cleared(

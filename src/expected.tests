@@ -233,15 +233,21 @@ fn Expected.was(self, reading: Int, commits: [Commit], field: Field) -> Value? {
 }
 
 fn Expected.sequel(self, later: [Commit], field: Field, lost: Value, wrote: Value) -> Text {
+  var current = wrote, steps = List<Text>()
   for commit in later {
-    if commit.first_blank is some(at) { return "unknown from {@place(at)}" }
-    (value, at) = commit.sets.get(field) else continue
-    if value != wrote {
-      return "{if value == lost { "restored" } else { "changed" }} at {@place(at)}"
+    if commit.first_blank is some(at) {
+      steps.push("unknown from {@place(at)}")
+      break
     }
+
+    (value, at) = commit.sets.get(field) else continue
+    if value == current { continue }
+    steps.push("{if value == lost { "restored" } else { "changed" }} at {@place(at)}")
+    if value != lost { break }
+    current = lost
   }
 
-  "unchanged since"
+  if steps.is_empty() { "unchanged since" } else { steps.join(", then ") }
 }
 
 fn Expected.edits(self, ours: Write, ignored: [Field]) -> List<Text> {

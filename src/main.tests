@@ -1162,7 +1162,7 @@ test "lists the toy database's lost edits, for busy logs" with scenarios {
     // Otherwise the comparison would show little.
     for phrase in [
       "put back,", "clash,", "unsure,", ", unchanged since", "restored at", "changed at",
-      "unknown from", "unsure what", "lost no edit",
+      "unknown from", "then changed at", "then unknown from", "unsure what", "lost no edit",
     ] {
       expect printed.count(phrase) >= 5
     }
