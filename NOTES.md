@@ -25,6 +25,7 @@ None.
 13. `--ignore` changes only the third summary line and the "Lost edits" section. Every timeline stays,
     and so does the exit code.
 14. A value includes every word up to the next field.
+15. An entry ends at `restored at PLACE` only if no later commit in the logs may have changed that field.
 
 ## Other rules
 - The log's format is the one in README.md. Only a line end ends a note or a comment, even if it

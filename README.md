@@ -127,6 +127,10 @@ The entry then names the first later commit that's blank (`unknown from`), or se
 something other than `wrote`: `restored at` if that's `lost`, and otherwise `changed at`. With no such
 commit, it's `unchanged since`.
 
+After `restored at`, it also names the next commit that's blank (`then unknown from`), or sets the
+field to something other than `lost` (`then changed at`), and looks no further. So
+`restored at line 6, then changed at line 8` means that line 8 replaced the repair.
+
 A lost update gets the line `unsure what PLACE overwrote`, once, in any of these cases:
 - Its own commit or a missed one is blank. Then it has no entries.
 - It has an overlap warning. The line follows any entries, whose `lost` values may be outdated.
@@ -189,7 +193,8 @@ Proved, for any run that doesn't crash or run out of memory:
   and places, and what became of each field. It's unsure just when they say so, and so whenever a write
   overlaps it, unless that names only ignored fields. A write that didn't survive never supplies a value
   or counts as a repair. `lost no edit` and `unchanged since` are said only if the notes' fields show
-  it. That leaves out ignored fields, and any words before a note's first field.
+  it. That leaves out ignored fields, and any words before a note's first field. An entry ends at
+  `restored at` only if no later commit is blank or sets the field to another value.
 - **Ignored fields.** An ignored field gets no entry, and ignoring it never hides or alters another
   field's. An update isn't unsure if it, and all that was committed to its row since its read, named
   only ignored fields.

@@ -11,7 +11,12 @@ import ./versions { Version, is_no_newer, is_version }
 pub type Kind = put_back | clash | unsure
 
 // What happened to a field after the lost update's commit. Each position is a write's.
-pub type Sequel = unchanged | restored(Position) | changed(Position) | unknown_from(Position)
+pub type Sequel =
+  | unchanged
+  // `then` is what happened after that, and is never `restored`.
+  | restored(Position, then: Sequel)
+  | changed(Position)
+  | unknown_from(Position)
 
 pub data Entry {
   name: [u8],
@@ -53,34 +58,54 @@ spec fn is_was(history: History, update: Update, name: [u8], was: [u8]) -> Bool 
   }
 }
 
-// Whether `sequel` names the first later commit that was blank or changed the field, if any did.
+// Whether `change` is the first commit after `held` to change the field, and none up to it is
+// blank.
+spec fn is_next_change(
+  history: History,
+  row: Str,
+  name: [u8],
+  held: Mention,
+  change: Mention,
+) -> Bool {
+  after = held.version.commit + 1
+  sets(history, row, name, change)
+    and after <= change.version.commit
+    and change.value != held.value
+    and lasts(history, row, name, held, change.version.commit)
+    and not any_blank(history, row, after, change.version.commit + 1)
+}
+
+// Whether `sequel` names the first commit after `held` that was blank or changed the field, if any
+// did. If that restored it, the same goes for the commits after that.
 spec fn is_sequel(
   history: History,
   row: Str,
   name: [u8],
   lost: Mention,
-  wrote: Mention,
+  held: Mention,
   sequel: Sequel,
 ) -> Bool {
   opaque
-  after = wrote.version.commit + 1
+  after = held.version.commit + 1
   end = history.grouping.statements.size
   match sequel {
-    :unchanged => lasts(history, row, name, wrote, end) and not any_blank(history, row, after, end)
-    :restored(write) | :changed(write) => any change: Mention {
-      sets(history, row, name, change)
+    :unchanged => lasts(history, row, name, held, end) and not any_blank(history, row, after, end)
+    :restored(write, then) => any change: Mention {
+      is_next_change(history, row, name, held, change)
         and change.version.write == write
-        and after <= change.version.commit
-        and change.value != wrote.value
-        and (change.value == lost.value) == (sequel is :restored(_))
-        and lasts(history, row, name, wrote, change.version.commit)
-        and not any_blank(history, row, after, change.version.commit + 1)
+        and change.value == lost.value
+        and is_sequel(history, row, name, lost, change, then)
+    }
+    :changed(write) => any change: Mention {
+      is_next_change(history, row, name, held, change)
+        and change.version.write == write
+        and change.value != lost.value
     }
     :unknown_from(write) => any first: Version {
       is_blank(history, row, first)
         and first.write == write
         and after <= first.commit
-        and lasts(history, row, name, wrote, first.commit)
+        and lasts(history, row, name, held, first.commit)
         and every blank: Version {
           if is_blank(history, row, blank) and after <= blank.commit { is_no_newer(first, blank) }
         }
@@ -167,29 +192,37 @@ fn kind_of(was: [u8]?, lost: [u8], wrote: [u8]) -> Kind? {
   }
 }
 
-fn sequel_of(commits: Commits, name: [u8], lost: Mention, wrote: Mention) -> Sequel {
+// What became of the value that `held` set.
+fn sequel_of(commits: Commits, name: [u8], lost: Mention, held: Mention) -> Sequel {
   claim every history: History, row: Text {
-    if commits.are_to(history, row) and sets(history, row, name, wrote) {
-      is_sequel(history, row, name, lost, wrote, result)
+    if commits.are_to(history, row) and sets(history, row, name, held) {
+      is_sequel(history, row, name, lost, held, result)
     }
   }
 
-  after = wrote.version.commit + 1
+  after = held.version.commit + 1
   change = commits.trail(name).first_change_from(after)
   if commits.first_blank_from(after) is some(blank)
       and not (change is some(earlier) and earlier.version.commit < blank.commit) {
     prove every history: History, row: Text {
-      if commits.are_to(history, row) and sets(history, row, name, wrote) {
-        is_blank(history, row, blank) and lasts(history, row, name, wrote, blank.commit)
+      if commits.are_to(history, row) and sets(history, row, name, held) {
+        is_blank(history, row, blank) and lasts(history, row, name, held, blank.commit)
       }
     }
 
     return :unknown_from(blank.write)
   }
 
+  prove every history: History, row: Text {
+    if commits.are_to(history, row) and sets(history, row, name, held) and change is some(next) {
+      is_next_change(history, row, name, held, next)
+    }
+  }
+
   match change {
     none => :unchanged
-    some(next) if next.value == lost.value => :restored(next.version.write)
+    some(next) if next.value == lost.value =>
+      :restored(next.version.write, sequel_of(commits, name, lost, next))
     some(next) => :changed(next.version.write)
   }
 }
@@ -367,7 +400,12 @@ pub proof fn only_surviving_writes_count(
       and value_at(history, mention.version.write, entry.name) == mention.value
   }
 
-  claim if entry.sequel is :restored(write) | :changed(write) | :unknown_from(write) {
+  claim if entry.sequel is :restored(write, _) | :changed(write) | :unknown_from(write) {
+    history.survives(write)
+  }
+
+  claim if entry.sequel is :restored(_, then)
+      and then is :restored(write, _) | :changed(write) | :unknown_from(write) {
     history.survives(write)
   }
 
@@ -417,7 +455,8 @@ pub proof fn edits_lost_again_are_not_called_restored(
 ) {
   require is_update(history, update)
   require is_finding(history, ignored, update, finding) and finding.entries.has(entry)
-  require is_version(history, update.row, repair) and entry.sequel == :restored(repair.write)
+  require is_version(history, update.row, repair)
+    and entry.sequel == :restored(repair.write, :unchanged)
   require is_version(history, update.row, later) and later.commit >= repair.commit
 
   claim not is_blank(history, update.row, later)
@@ -426,6 +465,11 @@ pub proof fn edits_lost_again_are_not_called_restored(
       value == entry.lost.value
     }
   }
+
+  spec restoring = Mention { version: repair, value: entry.lost.value }
+  prove is_sequel(history, update.row, entry.name, entry.lost, entry.wrote, entry.sequel)
+  prove sets(history, update.row, entry.name, restoring)
+    and is_sequel(history, update.row, entry.name, entry.lost, restoring, :unchanged)
 }
 
 // The harm: an update is said to have lost no edit, though its commit replaced a value that differs
@@ -478,12 +522,12 @@ proof fn one_sequel(
   row: Str,
   name: [u8],
   lost: Mention,
-  wrote: Mention,
+  held: Mention,
   a: Sequel,
   b: Sequel,
 ) {
-  require is_sequel(history, row, name, lost, wrote, a)
-    and is_sequel(history, row, name, lost, wrote, b)
+  require is_sequel(history, row, name, lost, held, a)
+    and is_sequel(history, row, name, lost, held, b)
 
   claim a == b
 }

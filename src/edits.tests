@@ -20,15 +20,17 @@ fn found(script: Str, ignoring: Str = "") -> Text {
 
 fn describe(entry: Entry) -> Text {
   was = entry.was?.utf8_lossy() else "?"
-  sequel = match entry.sequel {
+  values = "{was} {shown(entry.lost)} {shown(entry.wrote)}"
+  "{entry.name.utf8_lossy()} {entry.kind.name} {values} {describe_sequel(entry.sequel)}"
+}
+
+fn describe_sequel(sequel: Sequel) -> Text {
+  match sequel {
     :unchanged => "unchanged"
-    :restored(write) => "restored@{write}"
+    :restored(write, then) => "restored@{write} {describe_sequel(then)}"
     :changed(write) => "changed@{write}"
     :unknown_from(write) => "unknown@{write}"
   }
-
-  values = "{was} {shown(entry.lost)} {shown(entry.wrote)}"
-  "{entry.name.utf8_lossy()} {entry.kind.name} {values} {sequel}"
 }
 
 fn race(seen: Str, theirs: Str, ours: Str) -> Text {
@@ -68,15 +70,28 @@ test "a read of the transaction's own write gives no value" {
     == "n put_back 1 2@6 1@8 unchanged"
 }
 
-test "the first later commit that may have changed the field ends the entry" {
+test "the first later commit that may have changed the field is named" {
   (later, sequel) = each(
     ("n=1 m=2; c commit", "unchanged"),
     ("n=2; c rollback", "unchanged"),
-    ("n=1; c commit; c write x n=2; c commit; c write x; c commit", "restored@7"),
+    ("n=1; c commit; c write x n=2; c commit; c write x; c commit", "restored@7 unknown@9"),
     ("n=3; c commit; c write x n=2; c commit", "changed@5"),
     ("n=2; c write x; c write x; c commit", "unknown@6"),
   )
   expect found("{race("n=1", "n=2", "n=1")}; c write x {later}") == "n put_back 1 2@1 1@3 {sequel}"
+}
+
+test "after a restoring commit, the next that may have changed the field ends the entry" {
+  (later, then) = each(
+    ("n=2 m=3; c commit", "unchanged"),
+    ("n=1; c rollback", "unchanged"),
+    ("n=1; c write x n=2; c commit", "unchanged"),
+    ("n=1; c commit", "changed@7"),
+    ("n=2; c commit; c write x n=3; c commit; c write x n=2; c commit", "changed@9"),
+    ("n=1; c write x; c write x; c commit", "unknown@8"),
+  )
+  expect found("{race("n=1", "n=2", "n=1")}; c write x n=2; c commit; c write x {later}")
+    == "n put_back 1 2@1 1@3 restored@5 {then}"
 }
 
 test "entries are in the byte order of their names" {

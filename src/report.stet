@@ -207,7 +207,8 @@ table describe_kind(kind: Kind) -> Str {
 fn Report.sequel_text(self, sequel: Sequel) -> Text {
   match sequel {
     :unchanged => "unchanged since"
-    :restored(write) => "restored at {@place(write)}"
+    :restored(write, :unchanged) => "restored at {@place(write)}"
+    :restored(write, then) => "restored at {@place(write)}, then {@sequel_text(then)}"
     :changed(write) => "changed at {@place(write)}"
     :unknown_from(write) => "unknown from {@place(write)}"
   }
