@@ -409,6 +409,38 @@ test "every statement is listed at its line, however the lines end" (lines: List
   })
 }
 
+test "a last line with no line end counts, and gets a warning" with scenarios {
+  with_tool(() => {
+    input = log_text("""
+      wait 1; a begin; a read x p=555-0100; b write x p=555-0199; a write x p=555-0100; a commit
+      """)
+      + "2027-01-06T09:00:06Z b write x p=555-01"
+    outcome = run_command("--fields --autocommit", input: input)
+    expect outcome.exit_code == 1 and outcome.stdout.contains("x: put back, changed at line 6\n")
+    expect outcome.stdout.ends_with(
+      "\nWarnings\n========\n  line 6  T3 (b)  write x p=555-01: no line end, so it may be cut short\n"
+    )
+  })
+}
+
+test "each log can lack its last line end, and that warning comes last" with scenarios {
+  with_tool(() => {
+    write_file("a.log", "2027-01-06T09:00:01Z a savepoint s1\n2027-01-06T09:00:02Z a rollback to s")
+    write_file("b.log", "2027-01-06T09:00:03Z b write x\n2027-01-06T09:00:04Z b commit\n# rotated")
+    write_file("c.log", "2027-01-06T09:00:05Z c write y\n2027-01-06T09:00:06Z c commit")
+    expect run_command("a.log b.log c.log") == reported(0, """
+      6 statements in 3 transactions: 2 committed, 1 still open.
+      0 lost updates. 0 transactions left open while idle for 30s or more.
+
+      Warnings
+      ========
+        a.log:2  T1 (a)  rollback to s: no such savepoint, so it's taken to be older than the log
+        a.log:2  T1 (a)  rollback to s: no line end, so it may be cut short
+        c.log:2  T3 (c)  commit: no line end, so it may be cut short
+      """)
+  })
+}
+
 test "a note needn't be UTF-8, but a row must be" with scenarios {
   with_tool(() => {
     outcome = run_command("--all", input: concat(["2027-01-06T09:00:00Z a read x caf", [0xe9]]))
