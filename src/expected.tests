@@ -176,6 +176,11 @@ fn Expected.warnings(self) -> List<Text> {
         "{start} overlaps {@owner(other)}'s write at {@place(other)}, which committed first"
       )
     }
+
+    file = @database.entries[at].file
+    if @run.is_cut and @database.entries[at + 1..].all(later => later.file != file) {
+      lines.push("{start} no line end, so it may be cut short")
+    }
   }
 
   lines

@@ -409,6 +409,32 @@ test "every statement is listed at its line, however the lines end" (lines: List
   })
 }
 
+test "a log that's cut anywhere is refused, warned of, or has only whole statements" (
+  lines: List<(Content, Ending)>,
+  has_mark: Bool,
+) with scenarios {
+  whole = lines.last_items(3).map(((content, ending)) => content.text + ending.text).join("")
+  with_tool(() => {
+    for size in 0..=whole.size {
+      kept = whole[..size]
+      outcome = run_command("", input: if has_mark { "\u{feff}{kept}" } else { kept })
+      as_lf = kept.replace("\r\n", "\n").replace("\r", "\n")
+      last = as_lf.split('\n').last() else ""
+      if outcome.exit_code == 2 {
+        // Only a statement that's cut before its verb or its row is complete can't be read.
+        expect last.starts_with("2") and not last.contains("begin") and not last.contains("read x")
+        continue
+      }
+
+      warned = outcome.stdout.lines()
+        .filter(row => row.ends_with(": no line end, so it may be cut short"))
+        .map(row => "{row.cut_text("  T1").0.trim()}")
+      wanted: List<Text> = if last.starts_with("2") { ["line {as_lf.count("\n") + 1}"] } else { [] }
+      expect outcome.exit_code == 0 and warned == wanted
+    }
+  })
+}
+
 test "a last line with no line end counts, and gets a warning" with scenarios {
   with_tool(() => {
     input = log_text("""
@@ -630,14 +656,15 @@ test "prints what the toy database did, for busy logs" with scenarios {
   with_tool(() => {
     var printed = ""
     for seed in 0..150 {
-      run = Run { steps: busy_steps(seed), layout: Layout.all[seed % 3], autocommit }
+      layout = Layout.all[seed % 3]
+      run = Run { steps: busy_steps(seed), layout, autocommit, is_cut: seed % 5 < 2 }
       printed += checked_report(run, lists_all: seed % 2 == 0)
     }
 
     // Otherwise the comparison would show little.
     for phrase in [
       "\n0 lost updates", "overwrote", "never seen", "overlaps", "no such savepoint",
-      "already open", "end of log",
+      "already open", "end of log", "no line end",
     ] {
       expect printed.count(phrase) >= 5
     }

@@ -82,7 +82,12 @@ pub table Layout | log_count: Size {
   rotated        | 6
 }
 
-pub data Run { steps: List<Step>, layout: Layout, autocommit: Bool }
+pub data Run {
+  steps: List<Step>,
+  layout: Layout,
+  autocommit: Bool,
+  is_cut: Bool = false,  // Whether each log lacks its last line end.
+}
 
 // Where a step was logged, and how long after the run began.
 pub data Entry { file: Int, line: Int, nanos: Int }
@@ -118,7 +123,7 @@ pub fn Run.logs(self) -> List<Text> {
     logs[entry.file].add("{entry.timestamp()} {step.client.name} {step.statement()}\n")
   }
 
-  logs
+  if @is_cut { logs.map(text => copy text.trim_suffix("\n")) } else { logs }
 }
 
 // `unseen` is the committed writes to the row that the writer's last look at it didn't include.
