@@ -30,6 +30,8 @@ None.
 ## Other rules
 - The log's format is the one in README.md. Only a line end ends a note or a comment, even if it
   seems to hold another statement.
+- A log that ends in a lone CR has its line end. A last line with none that can't be understood is
+  an error, and not a warning.
 - Without `--autocommit`, any statement starts a transaction on a connection that has none open.
 - Isolation is taken to be read committed. Under snapshots, a repeated read sees older data than we
   say, and so can hide a lost update.

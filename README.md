@@ -66,6 +66,10 @@ time, and ties keep the order of the input, so the log that's named first wins. 
 such as whole seconds, that can change the verdict, and there's no warning. One connection's times
 can't go back, so name rotated logs oldest first.
 
+A log can't show whether its last line is whole, as when it was copied while it was being written. So
+a statement with no line end still counts, but gets the warning `no line end, so it may be cut short`,
+after the line's other warnings. That doesn't change the exit code.
+
 Name each log, rather than joining them with `cat`. Only a line end ends a note or a comment, so
 joining a log that lacks its last line end to another can hide a statement.
 
@@ -206,9 +210,9 @@ Proved, for any run that doesn't crash or run out of memory:
   and each is given its own transaction's column.
 
 What comes before and after those steps is only tested:
-- **The input.** Reading every log that's named, in that order, and splitting it into numbered lines.
-  Understanding a line's time and words, and splitting a note into fields. Taking `--all`, `--fields`
-  and `--ignore` from the command line, and refusing a wrong use of `--ignore`.
+- **The input.** Reading every log that's named, in that order, splitting it into numbered lines, and
+  noticing a missing line end. Understanding a line's time and words, and splitting a note into fields.
+  Taking `--all`, `--fields` and `--ignore` from the command line, and refusing a wrong use of `--ignore`.
 - **The report.** Printing each finding, with the right words, counts and warnings, and giving each
   entry once and in order.
 

@@ -25,7 +25,7 @@ pub fn merge(logs: [Text]) -> List<log.Statement> {
   var collector = log.Collector.new()
   for file, text in logs {
     for index, line in text.lines() {
-      collector.add_line(line, log.Place { file, line: index + 1 })
+      collector.add_line(line, log.Place { file, line: index + 1 }, has_line_end: true)
     }
   }
 

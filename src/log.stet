@@ -21,6 +21,7 @@ pub data Statement {
   connection: Text,
   action: Action,
   note: List<u8> = [],  // What follows the row of a read or a write. It needn't be UTF-8.
+  has_line_end: Bool,   // If not, its log may have been copied while the line was being written.
 }
 
 // Its exact time, in nanoseconds since 1970.
@@ -105,10 +106,12 @@ fn repair_note(line: [u8]) -> Text {
 
 spec fn is_blank_or_comment(line: [u8]) -> Bool { line.trim().first() is none | some('#') }
 
-fn parse_line(line: [u8], place: Place) -> Statement? {
+fn parse_line(line: [u8], place: Place, has_line_end: Bool) -> Statement? {
   claim if is_blank_or_comment(line) { succeeds }
   claim if succeeds { (result is none) == is_blank_or_comment(line) }
-  claim if succeeds and result is some(statement) { statement.place == place }
+  claim if succeeds and result is some(statement) {
+    statement.place == place and statement.has_line_end == has_line_end
+  }
 
   trimmed = line.trim()
   if trimmed.is_empty() or trimmed.starts_with("#") { return none }
@@ -122,7 +125,7 @@ fn parse_line(line: [u8], place: Place) -> Statement? {
 
   // Notes are compared byte for byte, so this comes from the line. The two agree up to the note.
   note = trimmed[text.size - repaired_note.size..]
-  Statement { place, time: logged_at, connection, action, note }
+  Statement { place, time: logged_at, connection, action, note, has_line_end }
 }
 
 // Gathers the statements of one or more logs.
@@ -151,10 +154,11 @@ pub fn Collector.new() -> Collector {
   Collector {}
 }
 
-pub fn Collector.add_line(edit self, line: [u8], place: Place) {
+pub fn Collector.add_line(edit self, line: [u8], place: Place, has_line_end: Bool) {
   // A line adds one statement, unless it's blank or a comment, or there's an error that names it.
   claim if succeeds and not is_blank_or_comment(line) {
-    parse_line(line, place) returns some(added) and @statements == old @statements + [added]
+    parse_line(line, place, has_line_end) returns some(added)
+      and @statements == old @statements + [added]
   } else {
     @statements == old @statements
   }
@@ -162,13 +166,13 @@ pub fn Collector.add_line(edit self, line: [u8], place: Place) {
   claim if fails bad { bad.place == place and not is_blank_or_comment(line) }
 
   // A statement is refused only if its connection's time goes back.
-  claim if parse_line(line, place) returns some(added) {
+  claim if parse_line(line, place, has_line_end) returns some(added) {
     fails == any earlier in old @statements {
       earlier.connection == added.connection and earlier.nanos() > added.nanos()
     }
   }
 
-  parsed = parse_line(line, place) catch problem { fail BadLine { place, problem } }
+  parsed = parse_line(line, place, has_line_end) catch problem { fail BadLine { place, problem } }
   statement = take parsed else return
 
   // Sorting by time would otherwise reorder what one connection did.

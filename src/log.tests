@@ -1,6 +1,9 @@
 fn collect(lines: [Str]) -> List<Statement> {
   var collector = Collector.new()
-  for index, line in lines { collector.add_line(line, Place { file: 0, line: index + 1 }) }
+  for index, line in lines {
+    collector.add_line(line, Place { file: 0, line: index + 1 }, has_line_end: true)
+  }
+
   collector.into_statements()
 }
 
@@ -8,7 +11,10 @@ fn action_of(text: Str) -> Action { collect(["2027-01-06T09:00:00Z a {text}"])[0
 
 fn problem_with(line: [u8]) -> Problem? {
   var collector = Collector.new()
-  collector.add_line(line, Place { file: 0, line: 1 }) catch bad { return bad.problem }
+  collector.add_line(line, Place { file: 0, line: 1 }, has_line_end: true) catch bad {
+    return bad.problem
+  }
+
   none
 }
 
@@ -71,8 +77,8 @@ test "a comment is ignored even if it isn't UTF-8" {
 test "any bytes in a note change nothing but the note" (note: List<u8>) {
   start = "2027-01-06T09:00:00Z \u{fffd}{each(" read ", "\tWRITE \t")}é\u{fffd}"
   place = Place { file: 0, line: 1 }
-  bare = parse_line(start, place) else panic("a statement")
-  expect parse_line(concat([start, each(" ", "\t"), note]), place)
+  bare = parse_line(start, place, has_line_end: true) else panic("a statement")
+  expect parse_line(concat([start, each(" ", "\t"), note]), place, has_line_end: true)
     == Statement { ..bare, note: note.trim() }
 }
 

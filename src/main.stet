@@ -23,6 +23,7 @@ Options is cli.Cli { logs as "LOG", ignore as "--ignore NAME" }
 
 const exit_lost_updates: u8 = 1
 const exit_trouble: u8 = 2
+const byte_order_mark = "\u{feff}"
 
 data Unreadable { message: LogLine }
 
@@ -30,19 +31,34 @@ fn describe(bad: log.BadLine, log_name: LogLine) -> LogLine {
   "{log_name}:{bad.place.line}: {bad.problem.message}"
 }
 
+// Calls `handle` with each line, and whether it has a line end: LF, CRLF or a lone CR. Only the
+// last line can lack one, which the Reader's own `each_line` doesn't show.
+fn each_line<E>(path: Path?, handle: fn([u8], Bool) fails E) {
+  var reader = io.reader_or_stdin(path), start = 0
+  while reader.read_until('\n') is some(bytes) {
+    has_lf = reader.position() > start + bytes.size
+    var rest = if start == 0 { bytes.strip_prefix(byte_order_mark) else bytes } else { bytes[..] }
+    start = reader.position()
+
+    loop {
+      (line, after_cr) = rest.cut('\r')
+      handle(line, has_lf or after_cr is not none)
+      rest = after_cr else break
+      if rest.is_empty() { break }  // The CR was part of a CRLF, or ended the log.
+    }
+  }
+}
+
 fn read_log(path: Path?, name: LogLine, file: Int, edit collector: log.Collector) {
   // It succeeds only if the log was read to its end, and no line was refused.
   claim if succeeds {
-    io.Reader.each_line returned _ and log.Collector.add_line never failed
+    last io.Reader.read_until returned none and log.Collector.add_line never failed
   }
 
   var line_number = 0
-  io.reader_or_stdin(path).each_line(lines => {
-    // The reader ends a line at LF or CRLF, so each CR that's left is a line end of its own.
-    for line in lines.split('\r') {
-      line_number += 1
-      collector.add_line(line, log.Place { file, line: line_number })
-    }
+  each_line(path, (line, has_line_end) => {
+    line_number += 1
+    collector.add_line(line, log.Place { file, line: line_number }, has_line_end)
   }) catch e {
     fail match e {
       log.BadLine(bad) => Unreadable { message: describe(bad, name) }

@@ -268,7 +268,14 @@ fn Report.warnings(self) -> List<List<Text>> {
     warnings.push((update.version.write, overlap))
   }
 
-  warnings.sorted().map(((position, doubt)) => {
+  // The sort is stable, so these follow their lines' other warnings.
+  for position, statement in @history().grouping.statements {
+    if not statement.has_line_end {
+      warnings.push((position, "no line end, so it may be cut short"))
+    }
+  }
+
+  warnings.sorted_by(((position, _)) => position).map(((position, doubt)) => {
     [@place(position), @owner(position), "{@statement_text(position)}: {doubt}"]
   })
 }

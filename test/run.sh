@@ -30,5 +30,10 @@ expect_exit 2 "$PROGRAM" a.log b.log cut.log
 grep -qF 'cut.log:1: ' err
 [ ! -s out ]
 
+# One that can still be understood gets a warning.
+expect_exit 1 sh -c 'printf "2027-01-06T09:00:06Z b write x p=555-01" | "$PROGRAM" a.log b.log -'
+[ "$(grep -c 'no line end' out)" = 1 ]
+grep -qxF '  -:1  T3 (b)  write x p=555-01: no line end, so it may be cut short' out
+
 # A report that couldn't be written isn't mistaken for a finding.
 [ ! -c /dev/full ] || expect_exit 2 sh -c '"$PROGRAM" a.log b.log > /dev/full'
