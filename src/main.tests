@@ -154,6 +154,76 @@ test "draws a lost update as two columns" with scenarios {
   })
 }
 
+test "times have six decimal places if one of them needs more than three" with scenarios {
+  with_tool(() => {
+    input = "2027-01-06T09:00:01Z a read x\n"
+      + "2027-01-06T09:00:01.0002Z b write x\n"
+      + "2027-01-06T09:00:01.000350Z b commit\n"
+      + "2027-01-06T09:00:01.000351Z a write x\n"
+      + "2027-01-06T09:00:01.000999000Z a commit\n"
+    expect run_command("--all", input: input) == reported(1, """
+      5 statements in 2 transactions: 2 committed.
+      1 lost update. 0 transactions left open while idle for 30s or more.
+
+      Lost updates
+      ============
+      x: T1 (a) overwrote T2 (b)
+
+                2027-01-06       T1 (a)                              | T2 (b)
+        -------------------------------------------------------------+----------------
+        line 1  09:00:01.000000  read x                              |
+                                   (saw the row from before the log) |
+        line 2  09:00:01.000200                                      | write x
+                                                                     |   (overwritten)
+        line 3  09:00:01.000350                                      | commit
+        line 4  09:00:01.000351  write x                             |
+                                   (without seeing line 2)           |
+        line 5  09:00:01.000999  commit                              |
+
+      Transactions
+      ============
+      T1 (a), committed
+        line 1  2027-01-06T09:00:01.000000Z  read x  (saw the row from before the log)
+        line 4  2027-01-06T09:00:01.000351Z  write x  (committed at line 5)
+        line 5  2027-01-06T09:00:01.000999Z  commit
+
+      T2 (b), committed
+        line 2  2027-01-06T09:00:01.000200Z  write x  (committed at line 3)
+        line 3  2027-01-06T09:00:01.000350Z  commit
+      """)
+  })
+}
+
+test "one statement's nanoseconds count, even if it isn't shown" with scenarios {
+  with_tool(() => {
+    input = "2027-01-06T09:00:01.1Z a read x\n"
+      + "2027-01-06T09:00:01.2Z b write x\n"
+      + "2027-01-06T09:00:01.3Z b commit\n"
+      + "2027-01-06T09:00:01.4Z a write x\n"
+      + "2027-01-06T09:00:01.5Z a commit\n"
+      + "2027-01-06T09:00:01.500000001Z c read y\n"
+    expect run_command("", input: input) == reported(1, """
+      6 statements in 3 transactions: 2 committed, 1 still open.
+      1 lost update. 0 transactions left open while idle for 30s or more.
+
+      Lost updates
+      ============
+      x: T1 (a) overwrote T2 (b)
+
+                2027-01-06          T1 (a)                              | T2 (b)
+        ----------------------------------------------------------------+----------------
+        line 1  09:00:01.100000000  read x                              |
+                                      (saw the row from before the log) |
+        line 2  09:00:01.200000000                                      | write x
+                                                                        |   (overwritten)
+        line 3  09:00:01.300000000                                      | commit
+        line 4  09:00:01.400000000  write x                             |
+                                      (without seeing line 2)           |
+        line 5  09:00:01.500000000  commit                              |
+      """)
+  })
+}
+
 test "an autocommitted write is drawn once" with scenarios {
   with_tool(() => {
     script = "a begin; a read x; b write x v=1; a write x; a commit"
