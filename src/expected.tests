@@ -3,9 +3,18 @@
 import time
 import ./model { Database, Field, Note, Run, Value, Write, idle_limit, play }
 
-pub type Expected { run: Run, database: Database }
+pub type Expected { run: Run, database: Database, decimals: Int }
 
-pub fn Expected.new(run: Run) -> Expected { Expected { run, database: play(run) } }
+pub fn Expected.new(run: Run) -> Expected {
+  database = play(run)
+  fractions = database.entries.map(entry => (entry.nanos % 1_000_000_000).zero_pad(9))
+  var decimals = 9
+  while decimals > 3 and fractions.all(digits => digits[decimals - 3..decimals] == "000") {
+    decimals -= 3
+  }
+
+  Expected { run, database, decimals }
+}
 
 pub fn log_name(file: Int) -> Text { "{file}.log" }
 
@@ -62,7 +71,9 @@ fn Expected.place(self, at: Int) -> Text {
   if @run.layout is :single { "line {entry.line}" } else { "{log_name(entry.file)}:{entry.line}" }
 }
 
-fn Expected.time(self, at: Int) -> Text { @database.entries[at].timestamp().format_fixed(3) }
+fn Expected.time(self, at: Int) -> Text {
+  @database.entries[at].timestamp().format_fixed(@decimals)
+}
 
 fn Expected.owner(self, at: Int) -> Text {
   "T{@database.observed.owners[at] + 1} ({@run.steps[at].client.name})"
@@ -124,7 +135,7 @@ fn Expected.lost_update(self, write: Int, lists_all: Bool) -> List<Text> {
     "2027-01-06 {@owner(ours.at)} | {@owner(theirs.at)}",
   ]
   for at in 0..@run.steps.size {
-    margins = ["{@place(at)} {@time(at)[11..23]} ", ""]
+    margins = ["{@place(at)} {@time(at)[11..20 + @decimals]} ", ""]
     left = @cells(ours, "(without seeing {@place(theirs.at)})", at)
     for index, cell in left { lines.push("{margins[index]}{cell} |") }
     for index, cell in @cells(theirs, "(overwritten)", at) {

@@ -224,6 +224,40 @@ test "one statement's nanoseconds count, even if it isn't shown" with scenarios 
   })
 }
 
+// A time's milliseconds, microseconds or nanoseconds.
+table Digits | text: Str {
+  zero       | "000"
+  low        | "001"
+  high       | "900"
+}
+
+test "every time is shown exactly, with the fewest places that do that for all the logs" (
+  drawn: [(Digits, Digits, Digits); 6],
+  logged_groups: u8,
+) with scenarios {
+  fractions = drawn
+    .map(((ms, us, ns)) => "{ms.text}{us.text}{ns.text}")
+    .map(digits => digits[..3 + logged_groups % 3 * 3].pad_end(9, '0'))
+  race = fractions[..5].sorted()
+  statements = ["a read x", "b write x", "b commit", "a write x", "a commit"]
+  with_tool(() => {
+    write_file(
+      "race.log",
+      List.filled_by(5, at => "2027-01-06T09:00:01.{race[at]}Z {statements[at]}\n").join(""),
+    )
+    write_file("other.log", "1969-12-31T23:59:59.{fractions[5]}Z c commit\n")
+    words = run_command("--all race.log other.log").stdout.words().map(word => "{word}")
+    drawing = words.filter_map(word => word.strip_prefix("09:00:01.").map(digits => "{digits}"))
+    listing = words.filter_map(word => "{try word.strip_suffix("Z")?.cut('.').1}")
+    expect drawing.map(digits => digits.pad_end(9, '0')) == race
+    expect listing.map(digits => digits.pad_end(9, '0')).sorted() == fractions.sorted()
+
+    places = listing[0].size
+    expect places is 3 | 6 | 9 and (drawing + listing).all(digits => digits.size == places)
+    expect places == 3 or listing.any(digits => not digits.ends_with("000"))
+  })
+}
+
 test "an autocommitted write is drawn once" with scenarios {
   with_tool(() => {
     script = "a begin; a read x; b write x v=1; a write x; a commit"
