@@ -26,6 +26,7 @@ None.
     and so does the exit code.
 14. A value includes every word up to the next field.
 15. An entry ends at `restored at PLACE` only if no later commit in the logs may have changed that field.
+16. Two statements are shown with the same time only if they're a tie.
 
 ## Other rules
 - The log's format is the one in README.md. Only a line end ends a note or a comment, even if it
@@ -57,7 +58,9 @@ None.
 - A pause is listed even if its transaction ended later. One that never ends lasts until the last
   statement of all the logs. Pauses don't change the exit code.
 - A pause is compared with the limit to the nanosecond, and shown rounded down to the microsecond.
-- A leap second counts as the last nanosecond before it, so the statements in it are ties.
+- A leap second counts as the last nanosecond before it, so the statements in it are ties. It's shown
+  as `23:59:59.999999999`, and so gives every time 9 decimal places.
+- A time's digits after the ninth decimal place are dropped, so times that differ only there are ties.
 - A line that can't be read is named ahead of any `rollback to` with no transaction open.
 - Transactions are numbered in the order that they started, and times are shown in UTC.
 - Under `--fields`, a backslash outside quotes is an ordinary character, and a value can be empty.

@@ -93,6 +93,10 @@ an overlap instead. NOTES.md has the finer points.
 Every lost update gets a timeline, which shows the last write that it overwrote. Any others that it
 missed are listed below that: the latest five and a count of the rest, or with `--all`, every one.
 
+Times in timelines and in `--all`'s list have 3, 6 or 9 decimal places: the fewest that give every
+statement's time in all the logs exactly. So two statements are shown with the same time only if they're
+a tie.
+
 ## Which edits were lost
 With `--fields`, the example's report gains a third line and a section:
 
@@ -208,13 +212,15 @@ Proved, for any run that doesn't crash or run out of memory:
   couldn't be written, when it's 2.
 - **Timelines.** The statements chosen for one include the stale read, both writes and both commits,
   and each is given its own transaction's column.
+- **Times.** The number of decimal places that's chosen is the fewest of 3, 6 and 9 that gives every
+  statement's time exactly.
 
 What comes before and after those steps is only tested:
 - **The input.** Reading every log that's named, in that order, splitting it into numbered lines, and
   noticing a missing line end. Understanding a line's time and words, and splitting a note into fields.
   Taking `--all`, `--fields` and `--ignore` from the command line, and refusing a wrong use of `--ignore`.
-- **The report.** Printing each finding, with the right words, counts and warnings, and giving each
-  entry once and in order.
+- **The report.** Printing each finding, with the right words, times, counts and warnings, and giving
+  each entry once and in order.
 
 The tests run generated logs through a toy database, and compare every line of the report and the exit
 code with what happened there. Those logs come in several files, and have ties and times to the

@@ -224,6 +224,15 @@ test "one statement's nanoseconds count, even if it isn't shown" with scenarios 
   })
 }
 
+test "a leap second isn't shown as a tie with the millisecond before it" with scenarios {
+  with_tool(() => {
+    input = "2016-12-31T23:59:59.999Z a read x\n2016-12-31T23:59:60.5Z a commit\n"
+    listing = run_command("--all", input: input).stdout
+    expect listing.contains("T23:59:59.999000000Z  read x")
+    expect listing.contains("T23:59:59.999999999Z  commit")
+  })
+}
+
 // A time's milliseconds, microseconds or nanoseconds.
 table Digits | text: Str {
   zero       | "000"

@@ -8,6 +8,7 @@ import ./fields { Names }
 import ./grouping { Outcome, Position, Transaction }
 import ./history { History }
 import ./idle { Pause, find_long_pauses, is_long_pause }
+import ./log { Statement }
 import ./reads { Reads }
 import ./timeline
 import ./updates {
@@ -26,7 +27,8 @@ pub type Report {
   long_pauses: List<Pause>,
   pub readonly idle_limit: Duration,
   log_names: List<Text>,
-  lists_all: Bool,  // Whether to list every transaction, and every write that an update missed.
+  time_decimals: Int,  // How many decimal places every time is shown with.
+  lists_all: Bool,     // Whether to list every transaction, and every write that an update missed.
   lists_edits: Bool,
   ignored: Names,
 }
@@ -43,6 +45,7 @@ pub type Report {
     @long_pauses.has(pause) == is_long_pause(@reads.versions.history.grouping, @idle_limit, pause)
   }
   claim is_in_write_order(@updates) and is_in_write_order(@lost_updates)
+  claim is_fewest_exact(@reads.versions.history.grouping.statements, @time_decimals)
 
 pub fn Report.new(
   take reads: Reads,
@@ -57,6 +60,7 @@ pub fn Report.new(
   updates = find_updates(reads)
   lost_updates = find_lost_updates(reads, updates)
   long_pauses = find_long_pauses(reads.versions.history.grouping, idle_limit)
+  time_decimals = decimals_for(reads.versions.history.grouping.statements)
   Report {
     reads,
     updates,
@@ -64,10 +68,35 @@ pub fn Report.new(
     long_pauses,
     idle_limit,
     log_names,
+    time_decimals,
     lists_all,
     lists_edits,
     ignored,
   }
+}
+
+// Whether this many decimal places leave out nothing of the statement's time.
+spec fn is_exact_with(statement: Statement, decimals: Int) -> Bool {
+  match decimals {
+    3 => statement.nanos() % 1_000_000 == 0
+    6 => statement.nanos() % 1_000 == 0
+    else => decimals == 9
+  }
+}
+
+// Whether this is the fewest of 3, 6 and 9 decimal places that give every time exactly.
+spec fn is_fewest_exact(statements: [Statement], decimals: Int) -> Bool {
+  decimals is 3 | 6 | 9
+    and (every statement in statements { is_exact_with(statement, decimals) })
+    and (decimals == 3
+      or any statement in statements { not is_exact_with(statement, decimals - 3) })
+}
+
+fn decimals_for(statements: [Statement]) -> Int {
+  claim is_fewest_exact(statements, result)
+
+  if statements.all(statement => statement.time.to_parts().1 % 1_000_000 == 0) { return 3 }
+  if statements.all(statement => statement.time.to_parts().1 % 1_000 == 0) { 6 } else { 9 }
 }
 
 pub fn Report.write(self, add: fn([u8]) fails io.Error) {
@@ -126,7 +155,7 @@ fn Report.place(self, position: Position) -> Text {
 }
 
 fn Report.time(self, position: Position) -> Text {
-  @history().statement(position).time.format_fixed(3)
+  @history().statement(position).time.format_fixed(@time_decimals)
 }
 
 // Names the transaction that this statement is in, such as "T2 (web-1)".
@@ -302,7 +331,7 @@ fn Report.event(self, side: timeline.Side, position: Position, remark: Str = "")
 
   timeline.Event {
     place: @place(position),
-    time: @history().statement(position).time.moment(),
+    time: @history().statement(position).time,
     side,
     text: @statement_text(position),
     remark,
@@ -375,7 +404,7 @@ fn Report.lost_update(self, update: Update) -> Text {
   in_order = events.keys().sorted().map(position => events[position])
 
   var text = "{printable(update.row)}: {@owner(ours.write)} overwrote {@owner(theirs.write)}\n\n"
-  text += timeline.draw(@owner(ours.write), @owner(theirs.write), in_order)
+  text += timeline.draw(@owner(ours.write), @owner(theirs.write), in_order, @time_decimals)
   earlier = overwritten[..overwritten.size - 1]
   if not earlier.is_empty() {
     text += "\n  These writes were also committed after the read, and never seen:\n"

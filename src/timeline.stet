@@ -5,7 +5,7 @@ import unicode
 pub type Side = left | right
 
 // `remark` goes on a line of its own, below `text`. All of the text must be safe to print.
-pub data Event { place: Text, time: Moment, side: Side, text: Text, remark: Text = "" }
+pub data Event { place: Text, time: time.Timestamp, side: Side, text: Text, remark: Text = "" }
 
 // Longer cells are wrapped and not cut, since they may hold the edit that was lost.
 const max_column_width = 40
@@ -41,7 +41,7 @@ fn wrap(text: Str, indent: Str) -> List<Text> {
   lines
 }
 
-fn Event.rows(self) -> List<Row> {
+fn Event.rows(self, decimals: Int) -> List<Row> {
   var cells = wrap(@text, "")
   if not @remark.is_empty() { cells += wrap("({@remark})", "  ") }
   var rows = cells.map(cell => match @side {
@@ -49,10 +49,9 @@ fn Event.rows(self) -> List<Row> {
     :right => Row { right: cell }
   })
 
-  clock = time.time_of_day(@time)
+  stamp = @time.format_fixed(decimals)
   rows[0].place = @place
-  rows[0].time = [Int(clock.hour), clock.minute, clock.second].map(n => n.zero_pad(2)).join(":")
-    + ".{clock.ms.zero_pad(3)}"
+  rows[0].time = stamp["YYYY-MM-DDT".size..].trim_suffix("Z")
   rows
 }
 
@@ -61,19 +60,19 @@ fn column_width(rows: [Row], cell: fn(Row) -> Text) -> Int {
 }
 
 // The events must be in order. The time column is headed by the date, which is given again
-// whenever it changes.
-pub fn draw(left_title: Str, right_title: Str, events: [Event]) -> Text {
+// whenever it changes. Each time has `decimals` decimal places.
+pub fn draw(left_title: Str, right_title: Str, events: [Event], decimals: Int) -> Text {
   require not events.is_empty()
 
-  var date = time.date(events[0].time)
+  var date = time.date(events[0].time.moment())
   var rows: List<Row> = [Row { time: "{date}", left: left_title, right: right_title }]
   for event in events {
-    if time.date(event.time) != date {
-      date = time.date(event.time)
+    if time.date(event.time.moment()) != date {
+      date = time.date(event.time.moment())
       rows.push(Row { time: "{date}" })
     }
 
-    rows += event.rows()
+    rows += event.rows(decimals)
   }
 
   place_width = column_width(rows, row => row.place)

@@ -1,5 +1,5 @@
 fn event(moment: Str, side: Side, text: Str) -> Event {
-  Event { place: "line 1", time: time.parse(moment) else panic("a valid time"), side, text }
+  Event { place: "line 1", time: time.Timestamp.parse(moment), side, text }
 }
 
 test "columns line up past wide characters, long text and midnight" {
@@ -7,7 +7,7 @@ test "columns line up past wide characters, long text and midnight" {
     event("2027-01-06T23:59:59.5Z", :left, "read 顧客"),
     event("2027-01-07T00:00:00Z", :right, "write x note={"9".repeat(40)} end"),
   ]
-  expect draw("A", "B", events).trim_end() == """
+  expect draw("A", "B", events, decimals: 3).trim_end() == """
               2027-01-06    A         | B
       --------------------------------+-----------------------------------------
       line 1  23:59:59.500  read 顧客 |
