@@ -537,8 +537,6 @@ proof fn one_entry_for_a_field(history: History, update: Update, a: Entry, b: En
 
   claim a == b
 
-  prove a.wrote == b.wrote
-
   one_sequel(history, update.row, a.name, a.lost, a.wrote, a.sequel, b.sequel)
 }
 
