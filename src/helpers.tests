@@ -3,15 +3,17 @@ import ./grouping
 import ./history { History }
 import ./log
 
-// Turns a script such as "a read x; b commit" into a log with one second between its statements.
-// A step such as "wait 60" adds that many seconds, and no line.
+// Turns a script such as "a read x; b commit" into a log. Line 1 is at 09:00:01, line 2 at 09:00:02
+// and so on, so that an expected report's times match its places. A step that starts with # is a
+// comment, and one such as "wait 60" adds that many seconds, and no line.
 pub fn log_text(script: Str) -> Text {
-  var text = "", now = time.parse("2027-01-06T09:00:00Z") else panic("a valid time")
+  var text = "", now = time.parse("2027-01-06T09:00:01Z") else panic("a valid time")
   for step in script.split(';') {
     if step.trim().strip_prefix("wait ") is some(seconds) {
       now += (seconds.to_int() else panic("a number of seconds")) * 1s
     } else if not step.is_blank() {
-      text.add("{now} {step.trim()}\n")
+      if not step.trim().starts_with("#") { text.add("{now} ") }
+      text.add("{step.trim()}\n")
       now += 1s
     }
   }

@@ -86,14 +86,14 @@ test "--all lists each statement under its transaction" with scenarios {
       Transactions
       ============
       T1 (a), committed
-        line 1  2027-01-06T09:00:00.000Z  write x v=1  (committed at line 6)
-        line 2  2027-01-06T09:00:01.000Z  savepoint s
-        line 4  2027-01-06T09:00:03.000Z  write y  (undone at line 5)
-        line 5  2027-01-06T09:00:04.000Z  rollback to s
-        line 6  2027-01-06T09:00:05.000Z  commit
+        line 1  2027-01-06T09:00:01.000Z  write x v=1  (committed at line 6)
+        line 2  2027-01-06T09:00:02.000Z  savepoint s
+        line 4  2027-01-06T09:00:04.000Z  write y  (undone at line 5)
+        line 5  2027-01-06T09:00:05.000Z  rollback to s
+        line 6  2027-01-06T09:00:06.000Z  commit
 
       T2 (b), still open
-        line 3  2027-01-06T09:00:02.000Z  write z  (not committed)
+        line 3  2027-01-06T09:00:03.000Z  write z  (not committed)
       """
     expect report_from("Transactions", "", script) == ""
     expect report_from("Transactions", "--all a.log b.log").contains("  b.log:2  ")
@@ -137,16 +137,16 @@ test "draws a lost update as two columns" with scenarios {
 
                 2027-01-06    T1 (a)                              | T3 (b)
         ----------------------------------------------------------+---------------------------------
-        line 1  09:00:00.000  read x v=0                          |
+        line 1  09:00:01.000  read x v=0                          |
                                 (saw the row from before the log) |
-        line 4  09:00:03.000                                      | read x
+        line 4  09:00:04.000                                      | read x
                                                                   |   (saw T2 (c)'s write at line 2)
-        line 5  09:00:04.000                                      | write x v=2
+        line 5  09:00:05.000                                      | write x v=2
                                                                   |   (overwritten)
-        line 6  09:00:05.000                                      | commit
-        line 7  09:00:06.000  write x v=3                         |
+        line 6  09:00:06.000                                      | commit
+        line 7  09:00:07.000  write x v=3                         |
                                 (without seeing line 5)           |
-        line 8  09:00:07.000  commit                              |
+        line 8  09:00:08.000  commit                              |
 
         These writes were also committed after the read, and never seen:
         line 2  T2 (c)  write x v=1
@@ -320,7 +320,7 @@ fn reported(exit_code: u8, report: Str) -> CommandResult {
 
 test "a rollback undoes a write whose begin was before the log" with scenarios {
   with_tool(() => {
-    input = log_text("wait 1; b begin; b read x; a write x; a rollback; b write x; b commit")
+    input = log_text("b begin; b read x; a write x; a rollback; b write x; b commit")
     expect run_command("--autocommit", input: input) == reported(0, """
       6 statements in 2 transactions: 1 committed, 1 rolled back.
       0 lost updates. 0 transactions left open while idle for 30s or more.
@@ -334,8 +334,8 @@ test "a rollback undoes a write whose begin was before the log" with scenarios {
 
 test "only a connection's first commit or rollback can lack its begin" with scenarios {
   with_tool(() => {
-    input = "# rotated\n" + log_text(
-      "wait 2; a read x; b write x; a savepoint s; a write y; a rollback to s; a write x; a commit;"
+    input = log_text(
+      "# rotated; a read x; b write x; a savepoint s; a write y; a rollback to s; a write x; a commit;"
         + "a write z; a rollback; b disconnect; c rollback; c write y; c rollback"
     )
     expect run_command("--autocommit --all", input: input) == reported(1, """
@@ -396,7 +396,7 @@ test "only a connection's first commit or rollback can lack its begin" with scen
 
 test "a rollback to a savepoint outside a transaction is an error" with scenarios {
   with_tool(() => {
-    script = "wait 1; a begin; a commit; a savepoint s; a write x; a rollback to s; a rollback to s"
+    script = "a begin; a commit; a savepoint s; a write x; a rollback to s; a rollback to s"
     write_file("app.log", log_text(script))
     expect run_command("--autocommit app.log") == CommandResult {
       exit_code: 2,
@@ -415,7 +415,7 @@ test "a rollback to a savepoint outside a transaction is an error" with scenario
 test "a savepoint's name ignores case, and is shown as it was logged" with scenarios {
   with_tool(() => {
     input = log_text(
-      "wait 1; a read x; b write x; b commit; a write x; a savepoint SP; a write y;"
+      "a read x; b write x; b commit; a write x; a savepoint SP; a write y;"
         + "a rollback to sp; a release Sp; a write X; a commit"
     )
     expect run_command("--all", input: input) == reported(1, """
@@ -551,7 +551,7 @@ test "a log that's cut anywhere is refused, warned of, or has only whole stateme
 test "a last line with no line end counts, and gets a warning" with scenarios {
   with_tool(() => {
     input = log_text("""
-      wait 1; a begin; a read x p=555-0100; b write x p=555-0199; a write x p=555-0100; a commit
+      a begin; a read x p=555-0100; b write x p=555-0199; a write x p=555-0100; a commit
       """)
       + "2027-01-06T09:00:06Z b write x p=555-01"
     outcome = run_command("--fields --autocommit", input: input)
@@ -591,7 +591,7 @@ test "a note needn't be UTF-8, but a row must be" with scenarios {
 
 // Each of these connections commits a write between a's read and a's write.
 fn race_log(writers: [Str]) -> Text {
-  var script = "wait 1; a begin; a read x;"
+  var script = "a begin; a read x;"
   for index, writer in writers { script += "{writer} write x n={index + 1};" }
   log_text("{script} a write x n=0; a commit")
 }
@@ -826,7 +826,7 @@ fn added_by_fields(arguments: Str, input: [u8] = "", ignoring: Str = "") -> Comm
 test "a write that didn't survive is no repair" with scenarios {
   with_tool(() => {
     input = log_text("""
-      wait 1; support read customers/42 phone=555-0100 city=Leeds;
+      support read customers/42 phone=555-0100 city=Leeds;
       web read customers/42 phone=555-0100 city=Leeds;
       web write customers/42 phone=555-0199 city=Leeds; web commit;
       support write customers/42 phone=555-0100 city=York; support commit;
@@ -850,7 +850,7 @@ test "a write that didn't survive is no repair" with scenarios {
 test "lists each field that was lost, with quotes and all" with scenarios {
   with_tool(() => {
     input = log_text("""
-      wait 1; a read stock/1 left=10 name=\"Tea pot\" Bin=;
+      a read stock/1 left=10 name=\"Tea pot\" Bin=;
       b write stock/1 sold left=9 name=\"Tea \\\"pot\\\" x=1\" Bin=A=4; b commit;
       a write stock/1 name=\"Tea pot\" left=7 left=9 Bin=B x=2; a commit;
       c write stock/1 left=8 name=\"Tea \\\"pot\\\" x=1\"; c commit
@@ -879,7 +879,7 @@ test "lists each field that was lost, with quotes and all" with scenarios {
 test "a value runs on to the next field, with its spacing" with scenarios {
   with_tool(() => {
     input = log_text("""
-      wait 1; a read x loaded city=New York name='Ann Lee' tier=1;
+      a read x loaded city=New York name='Ann Lee' tier=1;
       b write x saved city=New Orleans name='Ann  Ray'  tier=1; b commit;
       a write x city=New York name='Ann Lee' tier=2; a commit;
       c write x city=New Orleans name='Ann Ray'; c commit
@@ -904,7 +904,7 @@ test "a value runs on to the next field, with its spacing" with scenarios {
 test "every missed commit counts, even those that a timeline leaves out" with scenarios {
   with_tool(() => {
     input = log_text("""
-      wait 1; a begin; a read x phone=1 city=Leeds; b write x phone=2 city=Leeds;
+      a begin; a read x phone=1 city=Leeds; b write x phone=2 city=Leeds;
       b write x phone=2 city=York; b write x city=Leeds; b write x seen=1; b write x seen=2;
       b write x seen=3; b write x phone=2 seen=4; a write x phone=1 city=Hull; a commit; a begin;
       a read y n=1 m=1; b write y m=2; a write y n=3; b write y n=2; a commit
@@ -926,7 +926,7 @@ test "every missed commit counts, even those that a timeline leaves out" with sc
 test "an overlap makes an update unsure, even if it has entries" with scenarios {
   with_tool(() => {
     input = log_text("""
-      wait 1; a read x phone=1 city=Leeds; b write x phone=2; b commit;
+      a read x phone=1 city=Leeds; b write x phone=2; b commit;
       c write x phone=3 city=York; a write x phone=1 city=Leeds; c commit; a commit
       """)
     expect added_by_fields("", input) == reported(1, """
@@ -946,7 +946,7 @@ test "an overlap makes an update unsure, even if it has entries" with scenarios 
 test "only surviving writes set fields, and a commit's last mention wins" with scenarios {
   with_tool(() => {
     input = log_text("""
-      wait 1; a read x phone=1 city=Leeds; a read y phone=1 city=Leeds; b write x phone=2;
+      a read x phone=1 city=Leeds; a read y phone=1 city=Leeds; b write x phone=2;
       b write y phone=2; b savepoint s; b write x phone=3 city=York; b write y; b rollback to s;
       b commit; a write x phone=1; a savepoint s; a write y phone=1; a rollback to s;
       a write y city=Hull; a write x city=Hull; a commit; c write x phone=2; c write x phone=1;
@@ -969,7 +969,7 @@ test "only surviving writes set fields, and a commit's last mention wins" with s
 test "what a field was can come from an earlier commit" with scenarios {
   with_tool(() => {
     input = log_text("""
-      wait 1; c write x phone=1; c commit; c write x city=Leeds; c commit; a savepoint s;
+      c write x phone=1; c commit; c write x city=Leeds; c commit; a savepoint s;
       a write x phone=7 tier=7; a read x phone=7 city=Leeds tier=7; a rollback to s; a read y;
       b write x phone=2 city=Leeds tier=gold; b write y left=9; b commit;
       a write x phone=1 city=York tier=basic; a write y left=9; a commit
@@ -995,7 +995,7 @@ test "what a field was can come from an earlier commit" with scenarios {
 test "a blank commit may have set anything" with scenarios {
   with_tool(() => {
     input = log_text("""
-      wait 1; c write y n=1; c commit; c write y by hand; c commit; a read x n=1; a read y;
+      c write y n=1; c commit; c write y by hand; c commit; a read x n=1; a read y;
       a read z n=1; b write x n=2; b write x n=2 memo=\"cut sho; b write y n=2; b write z n=2;
       b commit; a write x n=1; a write y n=1; a write z n=1; a commit; c write z n=2;
       c write z =2; c write z; c commit
@@ -1021,7 +1021,7 @@ test "a blank commit may have set anything" with scenarios {
 test "a restored edit is followed to the next commit that may have changed it" with scenarios {
   with_tool(() => {
     input = log_text("""
-      wait 1; a begin; a read x m=1 n=1 p=1; b write x m=2 n=2 p=2; a write x m=1 n=1 p=1; a commit;
+      a begin; a read x m=1 n=1 p=1; b write x m=2 n=2 p=2; a write x m=1 n=1 p=1; a commit;
       fix write x m=2 n=2 p=2; c begin; c write x m=1 n=1 p=1; c rollback; d write x m=2 p=1;
       d write x n=3 p=2; d write x
       """)
@@ -1083,7 +1083,7 @@ test "repairs are taken in the order of their commits" with scenarios {
 test "there's no section of lost edits if no update was lost" with scenarios {
   with_tool(() => {
     input = log_text("""
-      wait 1; a read x n=1; b write x n=2; a write x n=1; b commit; a commit
+      a read x n=1; b write x n=2; a write x n=1; b commit; a commit
       """)
     expect added_by_fields("", input) == reported(0, """
       0 lost edits, 0 unchanged since. 0 unsure.
@@ -1115,7 +1115,7 @@ test "fields are compared as bytes, and shown as notes are" with scenarios {
 test "an ignored field gets no entry, and isn't counted" with scenarios {
   with_tool(() => {
     input = log_text("""
-      wait 1; support read customers/42 phone=555-0100 city=Leeds last_seen=1;
+      support read customers/42 phone=555-0100 city=Leeds last_seen=1;
       web read customers/42 phone=555-0100 city=Leeds last_seen=1;
       web write customers/42 phone=555-0199 city=Leeds last_seen=3; web commit;
       support write customers/42 phone=555-0100 city=York last_seen=5; support commit
@@ -1137,7 +1137,7 @@ test "an ignored field gets no entry, and isn't counted" with scenarios {
 test "an update whose entries were all ignored lost no edit" with scenarios {
   with_tool(() => {
     input = log_text("""
-      wait 1; support read customers/42 phone=555-0100 last_seen=1 updated_at=1;
+      support read customers/42 phone=555-0100 last_seen=1 updated_at=1;
       web write customers/42 phone=555-0100 last_seen=2 updated_at=2; web commit;
       support write customers/42 phone=555-0123 last_seen=1 updated_at=4; support commit
       """)
@@ -1155,7 +1155,7 @@ test "an update whose entries were all ignored lost no edit" with scenarios {
 test "all the words of an ignored field's value are ignored" with scenarios {
   with_tool(() => {
     input = log_text("""
-      wait 1; a read x seen=6 Jan city=New York; b write x seen=7 Jan city=New York; b commit;
+      a read x seen=6 Jan city=New York; b write x seen=7 Jan city=New York; b commit;
       a write x seen=8 Feb   city=New Delhi; a commit
       """)
     expect added_by_fields("", input, "--ignore seen") == reported(1, """
@@ -1171,7 +1171,7 @@ test "all the words of an ignored field's value are ignored" with scenarios {
 test "--ignore takes one whole name, byte for byte" with scenarios {
   with_tool(() => {
     input = log_text("""
-      wait 1; one read r Seen=1 Zone1=x a=1 seen=1 seen_by=ann;
+      one read r Seen=1 Zone1=x a=1 seen=1 seen_by=ann;
       two write r Seen=2 Zone1=y a=2 seen=2 seen_by=bob; two commit;
       one write r Seen=1 Zone1=z a=1 seen=4 seen_by=ann; one commit; fix write r a=2; fix commit
       """)
@@ -1204,7 +1204,7 @@ test "--ignore takes one whole name, byte for byte" with scenarios {
 test "a write that names only ignored fields isn't blank" with scenarios {
   with_tool(() => {
     input = log_text("""
-      wait 1; web write customers/7 phone=555-0100; ping write customers/7 last_seen=2;
+      web write customers/7 phone=555-0100; ping write customers/7 last_seen=2;
       support begin; support read customers/7; web write customers/7 phone=555-0199;
       ping write customers/7 last_seen=6; support write customers/7 phone=555-0100 last_seen=2;
       support commit; ping write customers/7 last_seen=9
@@ -1226,7 +1226,7 @@ test "a write that names only ignored fields isn't blank" with scenarios {
 test "an ignored field can't make an update unsure, but a blank commit can" with scenarios {
   with_tool(() => {
     input = log_text("""
-      wait 1; a read x; a read y; a read z last_seen=0; b write x last_seen=4;
+      a read x; a read y; a read z last_seen=0; b write x last_seen=4;
       b write y last_seen=5; b write z touched; b commit; a write x last_seen=8;
       a write y last_seen=5; a write z last_seen=10; a commit
       """)
@@ -1246,7 +1246,7 @@ test "an ignored field can't make an update unsure, but a blank commit can" with
 test "the summary names what's ignored even if no update was lost" with scenarios {
   with_tool(() => {
     input = log_text("""
-      wait 1; web read customers/42 last_seen=0; web write customers/42 last_seen=2; web commit
+      web read customers/42 last_seen=0; web write customers/42 last_seen=2; web commit
       """)
     ignoring = "--ignore last_seen"
     expect added_by_fields("", input, ignoring) == reported(0, """
@@ -1284,7 +1284,7 @@ test "an ignored name needn't be UTF-8, and is shown as notes are" with scenario
 
 test "--ignore is refused without --fields" with scenarios {
   with_tool(() => {
-    input = log_text("wait 1; web write customers/42 last_seen=2; web commit")
+    input = log_text("web write customers/42 last_seen=2; web commit")
     expect run_command("--ignore last_seen", input: input)
       == CommandResult { exit_code: 2, stderr: "txlog: --ignore needs --fields (see --help)\n" }
   })
@@ -1293,7 +1293,7 @@ test "--ignore is refused without --fields" with scenarios {
 test "--ignore is refused with a name that no field could have" with scenarios {
   name = each("last_seen=2", "", "=", `a"b"`, "a b", " a", "a\t")
   with_tool(() => {
-    input = log_text("wait 1; web write customers/42 last_seen=2; web commit")
+    input = log_text("web write customers/42 last_seen=2; web commit")
     expect run_command("--fields --ignore phone --ignore '{name}'", input: input) == CommandResult {
       exit_code: 2,
       stderr: "txlog: --ignore needs a field's name, which can't be empty or have =, a double quote, a space or a tab (see --help)\n",
