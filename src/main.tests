@@ -5,20 +5,17 @@ import ./expected { Expected, log_name }
 import ./helpers { log_text }
 import ./model { Client, Field, Layout, Note, Op, Run, Step, busy_steps, idle_limit, with_notes }
 
-fn with_tool(scene: fn()) {
-  files: [(Str, [u8])] = [
-    (
-      "a.log",
-      "2027-01-06T09:00:01Z a read x\n2027-01-06T09:00:04Z a write x\n2027-01-06T09:00:05Z a commit\n",
-    ),
-    ("b.log", "2027-01-06T09:00:02Z b write x\r\n2027-01-06T09:00:03Z b commit"),
-    ("bad.log", "# cut off\n2027-01-06T09:00:02Z c comm"),
-  ]
-  scenarios.run(main, autostart: false, files: files, scene)
+fn with_tool(scene: fn()) { scenarios.run(main, autostart: false, scene) }
+
+// Together these logs have a lost update, which neither has alone.
+fn write_a_and_b_logs() {
+  write_file("a.log", log_text("a read x; wait 2; a write x; a commit"))
+  write_file("b.log", "2027-01-06T09:00:02Z b write x\r\n2027-01-06T09:00:03Z b commit")
 }
 
 test "reads files or standard input" with scenarios {
   with_tool(() => {
+    write_a_and_b_logs()
     expect run_command("a.log b.log").stdout.starts_with("5 statements")
     expect run_command(each("", "-"), input: "2027-01-06T09:00:02Z b commit").stdout
       .starts_with("1 statement")
@@ -39,6 +36,8 @@ test "the README shows what the example log gives" with scenarios {
 
 test "a log that can't be read gives an error and no report" with scenarios {
   with_tool(() => {
+    write_a_and_b_logs()
+    write_file("bad.log", "# cut off\n2027-01-06T09:00:02Z c comm")
     expect run_command("a.log bad.log") == CommandResult {
       exit_code: 2,
       stderr: "txlog: bad.log:2: expected begin, read, write, savepoint, release, rollback, commit or disconnect\n",
@@ -52,6 +51,7 @@ test "a log that can't be read gives an error and no report" with scenarios {
 
 test "rotated logs that are named newest first are refused" with scenarios {
   with_tool(() => {
+    write_a_and_b_logs()
     expect run_command("- a.log", input: "2027-01-06T09:00:09Z a read x") == CommandResult {
       exit_code: 2,
       stderr: "txlog: a.log:1: this is earlier than the connection's previous statement\n",
@@ -96,6 +96,8 @@ test "--all lists each statement under its transaction" with scenarios {
         line 3  2027-01-06T09:00:03.000Z  write z  (not committed)
       """
     expect report_from("Transactions", "", script) == ""
+
+    write_a_and_b_logs()
     expect report_from("Transactions", "--all a.log b.log").contains("  b.log:2  ")
   })
 }
@@ -122,6 +124,7 @@ test "--all says what each read saw" with scenarios {
 
 test "the exit code says whether an update was lost" with scenarios {
   with_tool(() => {
+    write_a_and_b_logs()
     expect run_command("a.log").exit_code == 0
     expect run_command("a.log b.log").exit_code == 1
   })
