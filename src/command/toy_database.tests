@@ -59,12 +59,16 @@ fn entries_for(field: Field, added: Str) -> List<Text> {
   entries
 }
 
-fn steps_of_a(ops: [Op]) -> List<Step> { ops.map(op => Step { client: :a, op, wait: :no_time }) }
+// Client a reads x, and only writes it once the other clients have taken their steps from `busy`.
+fn update_that_misses_commits(busy: [Step]) -> List<Step> {
+  ops: List<Op> = [:begin, :read(:x), :write(:x), :commit]
+  ours = ops.map(op => Step { client: :a, op, wait: :no_time })
+  ours[..2] + busy.filter(step => step.client is not :a) + ours[2..]
+}
 
 // Half of these have an update that misses many commits, and then more commits.
 fn busy_run_with_notes(seed: Int, autocommit: Bool) -> Run {
-  others = busy_steps(seed + 1).filter(step => step.client is not :a)
-  start = steps_of_a([:begin, :read(:x)]) + others + steps_of_a([:write(:x), :commit])
+  start = update_that_misses_commits(busy_steps(seed + 1))
   steps = if seed % 4 < 2 { start + busy_steps(seed) } else { busy_steps(seed) }
   Run { steps: with_notes(steps, seed), layout: Layout.all[seed % 3], autocommit }
 }
@@ -105,10 +109,7 @@ test "prints what the toy database did, when one update misses many writes" with
   with_tool(() => {
     var printed = ""
     for length in 0..120 {
-      others = (busy_steps(length) + busy_steps(length + 1)[..length]).filter(
-        step => step.client is not :a
-      )
-      steps = steps_of_a([:begin, :read(:x)]) + others + steps_of_a([:write(:x), :commit])
+      steps = update_that_misses_commits(busy_steps(length) + busy_steps(length + 1)[..length])
       run = Run { steps, layout: Layout.all[length % 3], autocommit }
       short = checked_report(run, lists_all: false)
       expect short.lines()[..2] == checked_report(run, lists_all: true).lines()[..2]
