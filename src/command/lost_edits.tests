@@ -1,5 +1,5 @@
 // What --fields adds to the report.
-import server/scenarios { write_file }
+import server/scenarios { run_command, write_file }
 import ../helpers { log_text }
 import ../main { with_tool }
 import ./running { added_by_fields, reported }
@@ -75,6 +75,44 @@ test "fields are compared as bytes, and shown as notes are" with scenarios {
         was    \u{fffd}=\u{fffd}
         lost   \u{fffd}=\u{fffd}" \u{fffd}"  (line 2)
         wrote  \u{fffd}=\u{fffd}  (line 4)
+      """)
+  })
+}
+
+test "a tab is shown as a space, and only a timeline joins runs of spaces" with scenarios {
+  with_tool(() => {
+    input = "2027-01-06T09:00:01Z a read c/1 memo=\"call back\"\n"
+      + "2027-01-06T09:00:02Z b write c/1 memo=\"moved to 東京,\tnew   address follows by post next week\"\n"
+      + "2027-01-06T09:00:03Z b commit\n"
+      + "2027-01-06T09:00:04Z a write c/1 memo=\"call back\"\n"
+      + "2027-01-06T09:00:05Z a commit\n"
+    expect run_command("--fields", input: input) == reported(1, """
+      5 statements in 2 transactions: 2 committed.
+      1 lost update. 0 transactions left open while idle for 30s or more.
+      1 lost edit, 1 unchanged since. 0 unsure.
+
+      Lost edits
+      ==========
+      c/1: put back, unchanged since
+        was    memo="call back"
+        lost   memo="moved to 東京, new   address follows by post next week"  (line 2)
+        wrote  memo="call back"  (line 4)
+
+      Lost updates
+      ============
+      c/1: T1 (a) overwrote T2 (b)
+
+                2027-01-06    T1 (a)                              | T2 (b)
+        ----------------------------------------------------------+-----------------------------------
+        line 1  09:00:01.000  read c/1 memo="call back"           |
+                                (saw the row from before the log) |
+        line 2  09:00:02.000                                      | write c/1 memo="moved to 東京, new
+                                                                  | address follows by post next week"
+                                                                  |   (overwritten)
+        line 3  09:00:03.000                                      | commit
+        line 4  09:00:04.000  write c/1 memo="call back"          |
+                                (without seeing line 2)           |
+        line 5  09:00:05.000  commit                              |
       """)
   })
 }

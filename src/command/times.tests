@@ -89,6 +89,29 @@ test "a leap second isn't shown as a tie with the millisecond before it" with sc
   })
 }
 
+test "a leap second is its last nanosecond, and a tenth decimal place is dropped" with scenarios {
+  with_tool(() => {
+    input = "2016-12-31T23:59:59.5Z a write x\n"
+      + "2016-12-31T23:59:60.25Z a commit\n"
+      + "2017-01-01T00:00:00.0000000019Z b read x\n"
+      + "2017-01-01T00:00:00.5Z b rollback\n"
+    expect run_command("--all", input: input) == reported(0, """
+      4 statements in 2 transactions: 1 committed, 1 rolled back.
+      0 lost updates. 0 transactions left open while idle for 30s or more.
+
+      Transactions
+      ============
+      T1 (a), committed
+        line 1  2016-12-31T23:59:59.500000000Z  write x  (committed at line 2)
+        line 2  2016-12-31T23:59:59.999999999Z  commit
+
+      T2 (b), rolled back
+        line 3  2017-01-01T00:00:00.000000001Z  read x  (saw T1 (a)'s write at line 1)
+        line 4  2017-01-01T00:00:00.500000000Z  rollback
+      """)
+  })
+}
+
 test "every time is shown exactly, with the fewest places that do that for all the logs" (
   drawn: [(Digits, Digits, Digits); 6],
   logged_groups: u8,
@@ -113,5 +136,36 @@ test "every time is shown exactly, with the fewest places that do that for all t
     places = listing[0].size
     expect places is 3 | 6 | 9 and (drawing + listing).all(digits => digits.size == places)
     expect places == 3 or listing.any(digits => not digits.ends_with("000"))
+  })
+}
+
+test "times are merged and shown in UTC, and a timeline gives each new date" with scenarios {
+  with_tool(() => {
+    web_log = "2027-01-07T00:59:58+01:00 web read c/1 n=1\n"
+      + "2027-01-07T01:00:01+01:00 web write c/1 n=3\n"
+      + "2027-01-07T01:00:02+01:00 web commit\n"
+    input =
+      "2027-01-06T18:59:58-05:00 job write c/1 n=2\n" + "2027-01-06T18:59:58-05:00 job commit\n"
+    write_file("web.log", web_log)
+    expect run_command("web.log -", input: input) == reported(1, """
+      5 statements in 2 transactions: 2 committed.
+      1 lost update. 0 transactions left open while idle for 30s or more.
+
+      Lost updates
+      ============
+      c/1: T1 (web) overwrote T2 (job)
+
+                   2027-01-06    T1 (web)                            | T2 (job)
+        -------------------------------------------------------------+----------------
+        web.log:1  23:59:58.000  read c/1 n=1                        |
+                                   (saw the row from before the log) |
+        -:1        23:59:58.000                                      | write c/1 n=2
+                                                                     |   (overwritten)
+        -:2        23:59:58.000                                      | commit
+                   2027-01-07                                        |
+        web.log:2  00:00:01.000  write c/1 n=3                       |
+                                   (without seeing -:1)              |
+        web.log:3  00:00:02.000  commit                              |
+      """)
   })
 }
