@@ -277,6 +277,7 @@ fn judge_field(
   seen: Fields,
   name: [u8],
 ) -> Verdict {
+  from commits, seen, name
   spec history = reads.versions.history
   proved require commits.are_to(history, update.row)
   proved require seen.get(name) == value_read(history, update, name)
@@ -310,6 +311,7 @@ fn judge_field(
 
 // `commits` are those to the update's row.
 fn judge(reads: Reads, commits: Commits, ignored: Names, update: Update) -> Finding {
+  from reads, commits
   spec history = reads.versions.history
   proved require is_update(history, update) and commits.are_to(history, update.row)
   proved require commits.ignore(history, ignored, update.row)
@@ -358,6 +360,7 @@ fn judge(reads: Reads, commits: Commits, ignored: Names, update: Update) -> Find
 
 // Returns one finding for each lost update.
 pub fn find_lost_edits(reads: Reads, ignored: Names, lost_updates: [Update]) -> List<Finding> {
+  from reads
   spec history = reads.versions.history
   proved require every update in lost_updates { is_update(history, update) }
   claim result.size == lost_updates.size

@@ -1,6 +1,7 @@
 import cli
 import io
 import system
+import ./analysis { Analysis, FieldOptions }
 import ./fields
 import ./grouping
 import ./history { History }
@@ -74,9 +75,11 @@ fn read_logs(logs: [cli.FileOrDash]) -> List<log.Statement> {
   collector.into_statements()
 }
 
-fn ignored_names(options: Options) -> fields.Names {
-  if not options.fields and not options.ignore.is_empty() {
-    fail cli.invalid("txlog", "--ignore needs --fields")
+// Returns none without --fields.
+fn field_options_from(options: Options) -> FieldOptions? {
+  if not options.fields {
+    if not options.ignore.is_empty() { fail cli.invalid("txlog", "--ignore needs --fields") }
+    return none
   }
 
   names = options.ignore.map(name => system.raw_name_bytes(name.text()))
@@ -87,25 +90,25 @@ fn ignored_names(options: Options) -> fields.Names {
     )
   }
 
-  Set.of(names)
+  FieldOptions { ignored: Set.of(names) }
 }
 
 fn main() -> u8 {
   // There's a report only if every log was read. It's of those statements, with the options given.
   claim before Report.write(_, _) { read_log never failed and grouping.group never failed }
   claim before Report.write(report, _) {
-    grouped = report.reads.versions.history.grouping
+    grouped = report.analysis.reads.versions.history.grouping
     last read_logs returned merged
       and grouped.statements == merged
       and last cli.read<Options> returned asked
-      and report.idle_limit == asked.idle
+      and report.analysis.idle_limit == asked.idle
       and (grouped.mode is :autocommit) == asked.autocommit
   }
 
   // Once the report is out, the exit code says whether it has a lost update.
-  claim every Report.new(_, _, _, _, _, _) returned report {
+  claim every Analysis.new(_, _, _) returned analysis {
     result
-      == if io.with_stdout failed _ { 2 } else if report.lost_updates.is_empty() { 0 } else { 1 }
+      == if io.with_stdout failed _ { 2 } else if analysis.lost_updates.is_empty() { 0 } else { 1 }
   }
 
   claim if read_logs failed _ or grouping.group failed _ { result == 2 }
@@ -116,7 +119,7 @@ fn main() -> u8 {
   }
 
   options = cli.read<Options>("txlog") catch e { return cli.report(e) }
-  ignored = ignored_names(options) catch e { return cli.report(e) }
+  field_options = field_options_from(options) catch e { return cli.report(e) }
   statements = read_logs(options.logs) catch e {
     return io.report(exit_trouble, "txlog: {e.message}")
   }
@@ -134,10 +137,11 @@ fn main() -> u8 {
 
   reads = Reads(Versions(History(transactions)))
   log_names: List<Text> = options.logs.map(operand => operand.text())
-  report = Report(reads, options.idle, log_names, options.all, options.fields, ignored)
+  analysis = Analysis(reads, options.idle, field_options)
+  report = Report { analysis, log_names, lists_all: options.all }
   io.with_stdout(add => report.write(add)) catch e {
     return io.report(exit_trouble, "txlog: the report is incomplete: {e}")
   }
 
-  if report.lost_updates.is_empty() { 0 } else { exit_lost_updates }
+  if report.analysis.lost_updates.is_empty() { 0 } else { exit_lost_updates }
 }

@@ -3,119 +3,41 @@ import io
 import printf
 import time
 import unicode
-import ./edits { Entry, Finding, Kind, Sequel, find_lost_edits }
+import ./analysis { Analysis }
+import ./edits { Entry, Finding, Kind, Sequel }
 import ./fields { Names }
 import ./grouping { Outcome, Position, Transaction }
 import ./history { History }
-import ./idle { Pause, find_long_pauses, is_long_pause }
-import ./log { Statement }
-import ./reads { Reads }
 import ./timeline
-import ./updates {
-  Update, find_lost_updates, find_updates, is_in_write_order, is_lost_to, is_update,
-  overlapping_write, overwritten_by, rests_on,
-}
+import ./updates { Update, is_lost_to, is_update, overlapping_write, overwritten_by }
 import ./versions { Version }
 
 // How many writes are listed under a timeline, unless all are asked for.
 const max_listed_writes = 5
 
-pub type Report {
-  pub readonly reads: Reads,
-  updates: List<Update>,
-  pub readonly lost_updates: List<Update>,
-  long_pauses: List<Pause>,
-  pub readonly idle_limit: Duration,
+pub data Report {
+  analysis: Analysis,
   log_names: List<Text>,
-  time_decimals: Int,  // How many decimal places every time is shown with.
-  lists_all: Bool,     // Whether to list every transaction, and every write that an update missed.
-  lists_edits: Bool,
-  ignored: Names,
-}
-  // It has all that there is to find in its log, and nothing else.
-  claim every update: Update {
-    @updates.has(update) == is_update(@reads.versions.history, update)
-  }
-  claim every update: Update {
-    @lost_updates.has(update)
-      == (@updates.has(update)
-        and any other: Version { is_lost_to(@reads.versions.history, other, update) })
-  }
-  claim every pause: Pause {
-    @long_pauses.has(pause) == is_long_pause(@reads.versions.history.grouping, @idle_limit, pause)
-  }
-  claim is_in_write_order(@updates) and is_in_write_order(@lost_updates)
-  claim is_fewest_exact(@reads.versions.history.grouping.statements, @time_decimals)
-
-pub fn Report.new(
-  take reads: Reads,
-  idle_limit: Duration,
-  take log_names: List<Text>,
-  lists_all: Bool,
-  lists_edits: Bool,
-  take ignored: Names,
-) -> Report {
-  claim identical(result.reads, old reads) and result.idle_limit == idle_limit
-
-  updates = find_updates(reads)
-  lost_updates = find_lost_updates(reads, updates)
-  long_pauses = find_long_pauses(reads.versions.history.grouping, idle_limit)
-  time_decimals = decimals_for(reads.versions.history.grouping.statements)
-  Report {
-    reads,
-    updates,
-    lost_updates,
-    long_pauses,
-    idle_limit,
-    log_names,
-    time_decimals,
-    lists_all,
-    lists_edits,
-    ignored,
-  }
-}
-
-// Whether this many decimal places leave out nothing of the statement's time.
-spec fn is_exact_with(statement: Statement, decimals: Int) -> Bool {
-  match decimals {
-    3 => statement.nanos() % 1_000_000 == 0
-    6 => statement.nanos() % 1_000 == 0
-    else => decimals == 9
-  }
-}
-
-// Whether this is the fewest of 3, 6 and 9 decimal places that give every time exactly.
-spec fn is_fewest_exact(statements: [Statement], decimals: Int) -> Bool {
-  decimals is 3 | 6 | 9
-    and (every statement in statements { is_exact_with(statement, decimals) })
-    and (decimals == 3
-      or any statement in statements { not is_exact_with(statement, decimals - 3) })
-}
-
-fn decimals_for(statements: [Statement]) -> Int {
-  claim is_fewest_exact(statements, result)
-
-  if statements.all(statement => statement.time.to_parts().1 % 1_000_000 == 0) { return 3 }
-  if statements.all(statement => statement.time.to_parts().1 % 1_000 == 0) { 6 } else { 9 }
+  lists_all: Bool,  // Whether to list every transaction, and every write that an update missed.
 }
 
 pub fn Report.write(self, add: fn([u8]) fails io.Error) {
   add(@summary())
   add(@verdict())
 
-  if @lists_edits {
-    findings = find_lost_edits(@reads, @ignored, @lost_updates)
-    add("{count_edits(findings)}{describe_ignored(@ignored)}\n")
+  if @analysis.field_options is some(options) {
+    findings = @analysis.lost_edits
+    add("{count_edits(findings)}{describe_ignored(options.ignored)}\n")
     if not findings.is_empty() { add(heading("Lost edits")) }
-    for index, finding in findings { @write_finding(@lost_updates[index], finding, add) }
+    for index, finding in findings { @write_finding(@analysis.lost_updates[index], finding, add) }
   }
 
-  for index, update in @lost_updates {
+  for index, update in @analysis.lost_updates {
     add(if index == 0 { heading("Lost updates") } else { "\n" })
     add(@lost_update(update))
   }
 
-  if not @long_pauses.is_empty() { add(heading("Open while idle") + @idle_table()) }
+  if not @analysis.long_pauses.is_empty() { add(heading("Open while idle") + @idle_table()) }
 
   warnings = @warnings()
   if not warnings.is_empty() { add(heading("Warnings") + indented_table(warnings)) }
@@ -129,7 +51,7 @@ pub fn Report.write(self, add: fn([u8]) fails io.Error) {
   }
 }
 
-fn Report.history(self) -> read History { @reads.versions.history }
+fn Report.history(self) -> read History { @analysis.history() }
 
 fn heading(title: Str) -> Text { "\n{title}\n{"=".repeat(title.size)}\n" }
 
@@ -155,7 +77,7 @@ fn Report.place(self, position: Position) -> Text {
 }
 
 fn Report.time(self, position: Position) -> Text {
-  @history().statement(position).time.format_fixed(@time_decimals)
+  @history().statement(position).time.format_fixed(@analysis.time_decimals)
 }
 
 // Names the transaction that this statement is in, such as "T2 (web-1)".
@@ -191,10 +113,10 @@ fn Report.summary(self) -> Text {
 }
 
 fn Report.verdict(self) -> Text {
-  idle_owners = Set.of(@long_pauses.map(pause => @history().grouping.owners[pause.after]))
-  lost = @lost_updates.size.with_noun("lost update", "lost updates")
+  idle_owners = Set.of(@analysis.long_pauses.map(pause => @history().grouping.owners[pause.after]))
+  lost = @analysis.lost_updates.size.with_noun("lost update", "lost updates")
   idlers = idle_owners.size.with_noun("transaction", "transactions")
-  "{lost}. {idlers} left open while idle for {time.format_duration(@idle_limit)} or more.\n"
+  "{lost}. {idlers} left open while idle for {time.format_duration(@analysis.idle_limit)} or more.\n"
 }
 
 fn count_edits(findings: [Finding]) -> Text {
@@ -257,7 +179,7 @@ fn Report.entry_text(self, entry: Entry) -> Text {
 
 fn Report.idle_table(self) -> Text {
   titles: List<Text> = ["Idle for", "Transaction", "Outcome", "Until", "After"]
-  rows: List<List<Text>> = @long_pauses.map(pause => {
+  rows: List<List<Text>> = @analysis.long_pauses.map(pause => {
     [
       time.format_duration(pause.length),
       @owner(pause.after),
@@ -290,8 +212,8 @@ fn Report.warnings(self) -> List<List<Text>> {
     }
   }
 
-  for update in @updates {
-    other = overlapping_write(@reads, update) else continue
+  for update in @analysis.updates {
+    other = overlapping_write(@analysis.reads, update) else continue
     overlap =
       "overlaps {@owner(other.write)}'s write at {@place(other.write)}, which committed first"
     warnings.push((update.version.write, overlap))
@@ -312,7 +234,7 @@ fn Report.warnings(self) -> List<List<Text>> {
 // What we worked out about a statement, if anything.
 fn Report.remark(self, position: Position) -> Text {
   match @history().statement(position).action {
-    :read(row) => match @reads.source(position, row) {
+    :read(row) => match @analysis.reads.source(position, row) {
       :own(write) => "saw its own write at {@place(write)}"
       :committed(seen) => "saw {@owner(seen.write)}'s write at {@place(seen.write)}"
       :before_log => "saw the row from before the log"
@@ -340,25 +262,30 @@ fn Report.event(self, side: timeline.Side, position: Position, remark: Str = "")
 
 // The update that ended with this write, unless the write wasn't based on a read.
 fn Report.update_of(self, write: Position) -> read Update? {
-  claim if result is some(update) { @updates.has(update) and update.version.write == write }
-  claim every update in @updates {
+  claim if result is some(update) {
+    @analysis.updates.has(update) and update.version.write == write
+  }
+
+  claim every update in @analysis.updates {
     if update.version.write == write { result is some(same) and same == update }
   }
 
-  found = try @updates.get(@updates.partition_point(update => update.version.write < write))
+  found = try @analysis.updates.get(
+    @analysis.updates.partition_point(update => update.version.write < write)
+  )
   if found.version.write == write { found } else { none }
 }
 
 // The statements of an update and of a write that it overwrote, by position.
 fn Report.events(self, update: Update, theirs: Version) -> Map<Position, timeline.Event> {
-  spec history = @reads.versions.history
+  spec history = @analysis.reads.versions.history
   proved require is_update(history, update) and is_lost_to(history, theirs, update)
 
   // These are all there: each side's write, its commit, and the read of an update.
   claim result.has(update.reading)
   claim result.has(update.version.write) and result.has(update.version.commit)
   claim result.has(theirs.write) and result.has(theirs.commit)
-  claim every other in @updates {
+  claim every other in @analysis.updates {
     if other.version == theirs { result.has(other.reading) }
   }
 
@@ -375,7 +302,9 @@ fn Report.events(self, update: Update, theirs: Version) -> Map<Position, timelin
   prove owners.get(ours.commit) == owners[ours.write]
     and owners.get(update.reading) == owners[ours.write]
   prove owners.get(theirs.commit) == owners[theirs.write]
-  prove every other in @updates { owners.get(other.reading) == owners[other.version.write] }
+  prove every other in @analysis.updates {
+    owners.get(other.reading) == owners[other.version.write]
+  }
 
   var events = Map<Position, timeline.Event>()
   events[update.reading] = @event(:left, update.reading, @remark(update.reading))
@@ -395,16 +324,16 @@ fn Report.events(self, update: Update, theirs: Version) -> Map<Position, timelin
 // Draws the update on the left, and the last write that it overwrote on the right. Any earlier
 // ones are listed below.
 fn Report.lost_update(self, update: Update) -> Text {
-  proved require @lost_updates.has(update)
+  proved require @analysis.lost_updates.has(update)
 
-  overwritten = overwritten_by(@reads, update)
+  overwritten = overwritten_by(@analysis.reads, update)
   ours = update.version
   theirs = overwritten.last() else panic("a lost update overwrote something")
   events = @events(update, theirs)
   in_order = events.keys().sorted().map(position => events[position])
 
   var text = "{printable(update.row)}: {@owner(ours.write)} overwrote {@owner(theirs.write)}\n\n"
-  text += timeline.draw(@owner(ours.write), @owner(theirs.write), in_order, @time_decimals)
+  text += timeline.draw(@owner(ours.write), @owner(theirs.write), in_order, @analysis.time_decimals)
   earlier = overwritten[..overwritten.size - 1]
   if not earlier.is_empty() {
     text += "\n  These writes were also committed after the read, and never seen:\n"
