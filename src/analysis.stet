@@ -9,6 +9,7 @@ import ./updates {
   Update, find_lost_updates, find_updates, is_in_write_order, is_lost_to, is_update,
 }
 import ./versions { Version }
+import ./warnings { Warning, find_warnings }
 
 // How to compare the fields in notes.
 pub data FieldOptions { ignored: Names }
@@ -22,6 +23,7 @@ pub type Analysis {
   pub readonly lost_updates: List<Update>,
   pub readonly lost_edits: List<Finding>,  // One for each lost update, if fields are compared.
   pub readonly long_pauses: List<Pause>,
+  pub readonly warnings: List<Warning>,
   pub readonly time_decimals: Int,
 }
   // It has all that there is to find in its log, and nothing else.
@@ -60,6 +62,9 @@ pub fn Analysis.new(
     none => List<Finding>()
   }
 
+  long_pauses = find_long_pauses(grouping, idle_limit)
+  warnings = find_warnings(reads, updates)
+  time_decimals = decimals_for(grouping.statements)
   Analysis {
     reads,
     idle_limit,
@@ -67,8 +72,9 @@ pub fn Analysis.new(
     updates,
     lost_updates,
     lost_edits,
-    long_pauses: find_long_pauses(grouping, idle_limit),
-    time_decimals: decimals_for(grouping.statements),
+    long_pauses,
+    warnings,
+    time_decimals,
   }
 }
 

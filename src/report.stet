@@ -9,8 +9,9 @@ import ./fields { Names }
 import ./grouping { Outcome, Position, Transaction }
 import ./history { History }
 import ./timeline
-import ./updates { Update, is_lost_to, is_update, overlapping_write, overwritten_by }
+import ./updates { Update, is_lost_to, is_update, overwritten_by }
 import ./versions { Version }
+import ./warnings { Cause, Warning }
 
 // How many writes are listed under a timeline, unless all are asked for.
 const max_listed_writes = 5
@@ -38,9 +39,7 @@ pub fn Report.write(self, add: fn([u8]) fails io.Error) {
   }
 
   if not @analysis.long_pauses.is_empty() { add(heading("Open while idle") + @idle_table()) }
-
-  warnings = @warnings()
-  if not warnings.is_empty() { add(heading("Warnings") + indented_table(warnings)) }
+  if not @analysis.warnings.is_empty() { add(heading("Warnings") + @warning_table()) }
 
   if @lists_all and not @history().grouping.transactions.is_empty() {
     add(heading("Transactions"))
@@ -192,43 +191,23 @@ fn Report.idle_table(self) -> Text {
   indented_table([titles] + rows)
 }
 
-// Lists the statements that the log leaves in doubt.
-fn Report.warnings(self) -> List<List<Text>> {
-  var warnings = List<(Position, Text)>()
-  for position in @history().unknown_savepoints {
-    warnings.push((position, "no such savepoint, so it's taken to be older than the log"))
+fn Report.cause_text(self, cause: Cause) -> Text {
+  match cause {
+    :unknown_savepoint => "no such savepoint, so it's taken to be older than the log"
+    :missing_begin => "no begin, so its transaction is taken to be older than the log"
+    :second_begin => "a transaction was already open, and it carries on"
+    :overlaps(write) => "overlaps {@owner(write)}'s write at {@place(write)}, which committed first"
+    :missing_line_end => "no line end, so it may be cut short"
   }
+}
 
-  for transaction in @history().grouping.transactions {
-    if @history().grouping.lacks_begin(transaction) {
-      doubt = "no begin, so its transaction is taken to be older than the log"
-      warnings.push((transaction.last_position(), doubt))
-    }
-
-    for position in transaction.positions[1..] {
-      if @history().statement(position).action is :begin {
-        warnings.push((position, "a transaction was already open, and it carries on"))
-      }
-    }
-  }
-
-  for update in @analysis.updates {
-    other = overlapping_write(@analysis.reads, update) else continue
-    overlap =
-      "overlaps {@owner(other.write)}'s write at {@place(other.write)}, which committed first"
-    warnings.push((update.version.write, overlap))
-  }
-
-  // The sort is stable, so these follow their lines' other warnings.
-  for position, statement in @history().grouping.statements {
-    if not statement.has_line_end {
-      warnings.push((position, "no line end, so it may be cut short"))
-    }
-  }
-
-  warnings.sorted_by(((position, _)) => position).map(((position, doubt)) => {
-    [@place(position), @owner(position), "{@statement_text(position)}: {doubt}"]
+fn Report.warning_table(self) -> Text {
+  rows: List<List<Text>> = @analysis.warnings.map(warning => {
+    Warning { position, cause } = warning
+    [@place(position), @owner(position), "{@statement_text(position)}: {@cause_text(cause)}"]
   })
+
+  indented_table(rows)
 }
 
 // What we worked out about a statement, if anything.
