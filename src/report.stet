@@ -8,8 +8,9 @@ import ./edits { Entry, Finding, Kind, Sequel }
 import ./fields { Names }
 import ./grouping { Outcome, Position, Transaction }
 import ./history { History }
+import ./picks { Pick, pick_statements }
 import ./timeline
-import ./updates { Update, is_lost_to, is_update, overwritten_by }
+import ./updates { Update, overwritten_by }
 import ./versions { Version }
 import ./warnings { Cause, Warning }
 
@@ -227,77 +228,24 @@ fn Report.remark(self, position: Position) -> Text {
   }
 }
 
-fn Report.event(self, side: timeline.Side, position: Position, remark: Str = "") -> timeline.Event {
-  claim result.side == side
+// `theirs` is the overwritten write that the timeline shows.
+fn Report.event(self, position: Position, pick: Pick, theirs: Version) -> timeline.Event {
+  claim result.side == pick.side
+
+  remark: Text = match pick.role {
+    :reading => @remark(position)
+    :stale_write => "without seeing {@place(theirs.write)}"
+    :overwritten_write => "overwritten"
+    :commit => ""
+  }
 
   timeline.Event {
     place: @place(position),
     time: @history().statement(position).time,
-    side,
+    side: pick.side,
     text: @statement_text(position),
     remark,
   }
-}
-
-// The update that ended with this write, unless the write wasn't based on a read.
-fn Report.update_of(self, write: Position) -> read Update? {
-  claim if result is some(update) {
-    @analysis.updates.has(update) and update.version.write == write
-  }
-
-  claim every update in @analysis.updates {
-    if update.version.write == write { result is some(same) and same == update }
-  }
-
-  found = try @analysis.updates.get(
-    @analysis.updates.partition_point(update => update.version.write < write)
-  )
-  if found.version.write == write { found } else { none }
-}
-
-// The statements of an update and of a write that it overwrote, by position.
-fn Report.events(self, update: Update, theirs: Version) -> Map<Position, timeline.Event> {
-  spec history = @analysis.reads.versions.history
-  proved require is_update(history, update) and is_lost_to(history, theirs, update)
-
-  // These are all there: each side's write, its commit, and the read of an update.
-  claim result.has(update.reading)
-  claim result.has(update.version.write) and result.has(update.version.commit)
-  claim result.has(theirs.write) and result.has(theirs.commit)
-  claim every other in @analysis.updates {
-    if other.version == theirs { result.has(other.reading) }
-  }
-
-  // Each is in its own transaction's column.
-  claim every position, event in result {
-    write = if event.side is :left { update.version.write } else { theirs.write }
-    history.grouping.owners.get(position) == history.grouping.owners[write]
-  }
-
-  ours = update.version
-
-  // Settling who owns each statement first keeps the proof about columns quick.
-  spec owners = history.grouping.owners
-  prove owners.get(ours.commit) == owners[ours.write]
-    and owners.get(update.reading) == owners[ours.write]
-  prove owners.get(theirs.commit) == owners[theirs.write]
-  prove every other in @analysis.updates {
-    owners.get(other.reading) == owners[other.version.write]
-  }
-
-  var events = Map<Position, timeline.Event>()
-  events[update.reading] = @event(:left, update.reading, @remark(update.reading))
-  if @update_of(theirs.write) is some(their_update) {
-    events[their_update.reading] =
-      @event(:right, their_update.reading, @remark(their_update.reading))
-  }
-
-  // An autocommitted write is its own commit, so it replaces that event.
-  events[theirs.commit] = @event(:right, theirs.commit)
-  events[theirs.write] = @event(:right, theirs.write, "overwritten")
-  events[ours.write] = @event(:left, ours.write, "without seeing {@place(theirs.write)}")
-  events[ours.commit] = @event(:left, ours.commit)
-  events
 }
 
 // Draws the update on the left, and the last write that it overwrote on the right. Any earlier
@@ -308,11 +256,11 @@ fn Report.lost_update(self, update: Update) -> Text {
   overwritten = overwritten_by(@analysis.reads, update)
   ours = update.version
   theirs = overwritten.last() else panic("a lost update overwrote something")
-  events = @events(update, theirs)
-  in_order = events.keys().sorted().map(position => events[position])
+  picks = pick_statements(@analysis, update, theirs)
+  events = picks.keys().sorted().map(position => @event(position, picks[position], theirs))
 
   var text = "{printable(update.row)}: {@owner(ours.write)} overwrote {@owner(theirs.write)}\n\n"
-  text += timeline.draw(@owner(ours.write), @owner(theirs.write), in_order, @analysis.time_decimals)
+  text += timeline.draw(@owner(ours.write), @owner(theirs.write), events, @analysis.time_decimals)
   earlier = overwritten[..overwritten.size - 1]
   if not earlier.is_empty() {
     text += "\n  These writes were also committed after the read, and never seen:\n"
