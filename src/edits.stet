@@ -10,7 +10,10 @@ import ./trail { Mention }
 import ./updates { Update, is_update, overlaps }
 import ./versions { Version, is_no_newer, is_version }
 
-pub type Kind = put_back | clash | unsure
+pub type Kind =
+  | put_back
+  | clash
+  | was_unknown  // `lost` differs from `wrote`, but there's no `was` to compare them with.
 
 // What happened to a field after the lost update's commit. Each position is a write's.
 pub type Sequel =
@@ -29,16 +32,16 @@ pub data Entry {
   sequel: Sequel,
 }
 
-// An update lost no edit if it has no entries and isn't unsure.
+// An update lost no edit if it has no entries, and can't have lost more.
 pub data Finding {
-  entries: List<Entry>,  // In the byte order of their names.
-  is_unsure: Bool,       // Whether it's reported as `unsure what PLACE overwrote`.
+  entries: List<Entry>,      // In the byte order of their names.
+  may_have_lost_more: Bool,  // Whether it may have lost an edit that no entry shows.
 }
 
 // Returns none if the field gets no entry.
 fn kind_of(was: [u8]?, lost: [u8], wrote: [u8]) -> Kind? {
   match was {
-    none => if lost == wrote { none } else { :unsure }
+    none => if lost == wrote { none } else { :was_unknown }
     some(known) if lost == known => none
     some(known) => if wrote == known { :put_back } else { :clash }
   }
@@ -119,7 +122,7 @@ fn names_written(reads: Reads, update: Update) -> List<[u8]> {
 type Verdict =
   | listed(Entry)
   | unharmed
-  | in_doubt  // It gets no entry, but what it was is unknown.
+  | possible_clash  // `lost` equals `wrote`, and `was` is unknown. That gets no entry.
 
 // `name` is a field that the update's commit set, and `seen` is from `fields_read`.
 fn judge_field(
@@ -157,7 +160,7 @@ fn judge_field(
   prove every value: [u8] { (was == value) == is_was(history, update, name, value) }
 
   kind = kind_of(was, lost.value, wrote.value)
-    else return if was is none { :in_doubt } else { :unharmed }
+    else return if was is none { :possible_clash } else { :unharmed }
   :listed(Entry { name, kind, was, lost, wrote, sequel: sequel_of(commits, name, lost, wrote) })
 }
 
@@ -171,7 +174,7 @@ fn judge(reads: Reads, commits: Commits, ignored: Names, update: Update) -> Find
 
   Version { commit, write } = update.version
   if commits.has_blank_in(update.reading + 1, write) or commits.has_blank_in(commit, commit + 1) {
-    return Finding { entries: [], is_unsure: true }
+    return Finding { entries: [], may_have_lost_more: true }
   }
 
   seen = fields_read(reads, update)
@@ -182,7 +185,7 @@ fn judge(reads: Reads, commits: Commits, ignored: Names, update: Update) -> Find
     }
   }
 
-  var entries = List<Entry>(), is_in_doubt = false
+  var entries = List<Entry>(), has_possible_clash = false
   for at, name in names {
     invariant every entry in entries {
       not ignored.has(entry.name) and is_entry(history, update, entry)
@@ -194,20 +197,21 @@ fn judge(reads: Reads, commits: Commits, ignored: Names, update: Update) -> Find
       }
     }
 
-    invariant (entries.is_empty() and not is_in_doubt)
+    invariant (entries.is_empty() and not has_possible_clash)
       == every done in names[..at] { ignored.has(done) or is_unharmed(history, update, done) }
 
     if ignored.has(name) { continue }
     match judge_field(reads, commits, update, seen, name) {
       :listed(entry) => entries.push(entry)
       :unharmed => {}
-      :in_doubt => is_in_doubt = true
+      :possible_clash => has_possible_clash = true
     }
   }
 
   prove commits.has_edit_in(write, commit) == is_overlapped(history, ignored, update)
-  is_unsure = commits.has_edit_in(write, commit) or (entries.is_empty() and is_in_doubt)
-  Finding { entries, is_unsure }
+  may_have_lost_more =
+    commits.has_edit_in(write, commit) or (entries.is_empty() and has_possible_clash)
+  Finding { entries, may_have_lost_more }
 }
 
 // Returns one finding for each lost update.

@@ -12,7 +12,7 @@ fn found(script: Str, ignoring: Str = "") -> Text {
   find_lost_edits(reads, ignored, lost_updates)
     .map(finding => {
       var parts = finding.entries.map(entry => describe(entry))
-      if finding.is_unsure { parts.push("unsure") }
+      if finding.may_have_lost_more { parts.push("unsure") }
       if parts.is_empty() { "no edit" } else { parts.join(", ") }
     })
     .join("; ")
@@ -41,7 +41,7 @@ test "an entry's kind depends on which values are equal" {
   expect found(race("n=1", "n=2", "n=1")) == "n put_back 1 2@1 1@3 unchanged"
   expect found(race("n=1", "n=2", "n=3")) == "n clash 1 2@1 3@3 unchanged"
   expect found(race("n=10", "n=9", "n=9")) == "n clash 10 9@1 9@3 unchanged"
-  expect found(race("", "n=2", "n=3")) == "n unsure ? 2@1 3@3 unchanged"
+  expect found(race("", "n=2", "n=3")) == "n was_unknown ? 2@1 3@3 unchanged"
 }
 
 test "no edit is lost if the missed commits changed nothing that the update set" {
@@ -61,7 +61,8 @@ test "an earlier commit gives what the read's note doesn't" {
   start = "c write x n=1; c commit"
   expect found("{start}; {race("m=5", "n=2", "n=1")}") == "n put_back 1 2@3 1@5 unchanged"
   expect found("{start}; {race("n=7", "n=2", "n=1")}") == "n clash 7 2@3 1@5 unchanged"
-  expect found("c write x; {start}; {race("", "n=2", "n=1")}") == "n unsure ? 2@4 1@6 unchanged"
+  expect found("c write x; {start}; {race("", "n=2", "n=1")}")
+    == "n was_unknown ? 2@4 1@6 unchanged"
 }
 
 test "a read of the transaction's own write gives no value" {

@@ -119,14 +119,17 @@ fn Report.verdict(self) -> Text {
   "{lost}. {idlers} left open while idle for {time.format_duration(@analysis.idle_limit)} or more.\n"
 }
 
+// Both an unknown `was` and an update that may have lost more are called unsure.
 fn count_edits(findings: [Finding]) -> Text {
   var lost = 0, unchanged = 0, unsure = 0
   for finding in findings {
-    Finding { entries, is_unsure } = finding
-    lost += entries.count(entry => entry.kind is not :unsure)
-    unchanged += entries.count(entry => entry.kind is not :unsure and entry.sequel is :unchanged)
-    unsure += entries.count(entry => entry.kind is :unsure)
-    if is_unsure { unsure += 1 }
+    Finding { entries, may_have_lost_more } = finding
+    lost += entries.count(entry => entry.kind is not :was_unknown)
+    unchanged += entries.count(
+      entry => entry.kind is not :was_unknown and entry.sequel is :unchanged
+    )
+    unsure += entries.count(entry => entry.kind is :was_unknown)
+    if may_have_lost_more { unsure += 1 }
   }
 
   edits = lost.with_noun("lost edit", "lost edits")
@@ -142,7 +145,7 @@ fn describe_ignored(ignored: Names) -> Text {
 fn Report.write_finding(self, update: Update, finding: Finding, add: fn([u8]) fails io.Error) {
   row = printable(update.row)
   for entry in finding.entries { add("{row}: {@entry_text(entry)}") }
-  if finding.is_unsure {
+  if finding.may_have_lost_more {
     add("{row}: unsure what {@place(update.version.write)} overwrote\n")
   } else if finding.entries.is_empty() {
     add("{row}: {@place(update.version.write)} lost no edit\n")
@@ -150,9 +153,9 @@ fn Report.write_finding(self, update: Update, finding: Finding, add: fn([u8]) fa
 }
 
 table describe_kind(kind: Kind) -> Str {
-  :put_back => "put back"
-  :clash    => "clash"
-  :unsure   => "unsure"
+  :put_back    => "put back"
+  :clash       => "clash"
+  :was_unknown => "unsure"
 }
 
 fn Report.sequel_text(self, sequel: Sequel) -> Text {

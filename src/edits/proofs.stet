@@ -115,7 +115,7 @@ pub proof fn overwritten_edits_are_not_cleared(
   require every own: Position { not stands_at(history, own, update.reading) }
   require value_at(history, update.reading, name) is some(seen) and seen != theirs.value
 
-  claim finding.is_unsure or not finding.entries.is_empty()
+  claim finding.may_have_lost_more or not finding.entries.is_empty()
 }
 
 // The harm: an update's entries are taken for all that it lost, though another transaction
@@ -131,7 +131,7 @@ pub proof fn overlapped_updates_are_unsure(
   require may_edit(history, ignored, update.row, theirs)
   require update.version.write < theirs.commit < update.version.commit
 
-  claim finding.is_unsure
+  claim finding.may_have_lost_more
 }
 
 proof fn one_sequel(
@@ -192,7 +192,7 @@ pub proof fn ignored_fields_leave_no_doubt(
   finding: Finding,
 ) {
   require is_update(history, update)
-  require is_finding(history, ignored, update, finding) and finding.is_unsure
+  require is_finding(history, ignored, update, finding) and finding.may_have_lost_more
 
   claim any version: Version {
     may_edit(history, ignored, update.row, version)

@@ -94,7 +94,7 @@ spec fn is_entry(history: History, update: Update, entry: Entry) -> Bool {
     and match kind {
       :put_back => was == wrote.value and was != lost.value
       :clash => was is some(known) and known != wrote.value and known != lost.value
-      :unsure => was is none and lost.value != wrote.value
+      :was_unknown => was is none and lost.value != wrote.value
     }
 }
 
@@ -135,11 +135,11 @@ spec fn needs_entry(history: History, update: Update, name: [u8]) -> Bool {
 // Whether this is what the notes show about the update, in the fields that aren't ignored.
 pub spec fn is_finding(history: History, ignored: Names, update: Update, finding: Finding) -> Bool {
   opaque
-  Finding { entries, is_unsure } = finding
-  if meets_a_blank(history, update) { return entries.is_empty() and is_unsure }
+  Finding { entries, may_have_lost_more } = finding
+  if meets_a_blank(history, update) { return entries.is_empty() and may_have_lost_more }
 
   are_unharmed = every name: [u8] { ignored.has(name) or is_unharmed(history, update, name) }
-  is_unsure
+  may_have_lost_more
       == (is_overlapped(history, ignored, update) or (entries.is_empty() and not are_unharmed))
     and (every entry in entries {
       not ignored.has(entry.name) and is_entry(history, update, entry)
