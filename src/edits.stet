@@ -15,13 +15,16 @@ pub type Kind =
   | clash
   | was_unknown  // `lost` differs from `wrote`, but there's no `was` to compare them with.
 
-// What happened to a field after the lost update's commit. Each position is a write's.
-pub type Sequel =
-  | unchanged
-  // `then` is what happened after that, and is never `restored`.
-  | restored(Position, then: Sequel)
-  | changed(Position)
-  | unknown_from(Position)
+// The next commit that was blank or changed a field, if any did. Each position is a write's.
+pub type Ending = unchanged | changed(Position) | unknown_from(Position)
+
+// What happened to a field after the lost update's commit.
+pub data Sequel {
+  restored_at: Position?,  // The write that gave it the lost value back, if that came first.
+  ending: Ending,          // What came after that write, or else after the update.
+}
+
+pub fn Sequel.is_unchanged(self) -> Bool { @restored_at is none and @ending is :unchanged }
 
 pub data Entry {
   name: [u8],
@@ -47,11 +50,41 @@ fn kind_of(was: [u8]?, lost: [u8], wrote: [u8]) -> Kind? {
   }
 }
 
+// The next change after `wrote`, if it restored `lost` and no commit up to it is blank.
+fn repair_of(commits: Commits, name: [u8], lost: Mention, wrote: Mention) -> Mention? {
+  from commits
+  claim every history: History, row: Text, change: Mention {
+    if commits.are_to(history, row) and sets(history, row, name, wrote) {
+      (result == change) == is_repair(history, row, name, lost, wrote, change)
+    }
+  }
+
+  after = wrote.version.commit + 1
+  first_change = commits.trail(name).first_change_from(after)
+  prove every history: History, row: Text, next: Mention {
+    if commits.are_to(history, row)
+        and sets(history, row, name, wrote)
+        and is_next_change(history, row, name, wrote, next) {
+      first_change == next
+    }
+  } by {
+    prove not lasts(history, row, name, wrote, next.version.commit + 1)
+    prove first_change is some(first) and first.version.commit == next.version.commit
+  }
+
+  change = try first_change
+  if change.value != lost.value or commits.has_blank_in(after, change.version.commit + 1) {
+    return none
+  }
+
+  change
+}
+
 // What became of the value that `held` set.
-fn sequel_of(commits: Commits, name: [u8], lost: Mention, held: Mention) -> Sequel {
+fn ending_of(commits: Commits, name: [u8], held: Mention) -> Ending {
   claim every history: History, row: Text {
     if commits.are_to(history, row) and sets(history, row, name, held) {
-      is_sequel(history, row, name, lost, held, result)
+      is_ending(history, row, name, held, result)
     }
   }
 
@@ -74,12 +107,18 @@ fn sequel_of(commits: Commits, name: [u8], lost: Mention, held: Mention) -> Sequ
     }
   }
 
-  match change {
-    none => :unchanged
-    some(next) if next.value == lost.value =>
-      :restored(next.version.write, sequel_of(commits, name, lost, next))
-    some(next) => :changed(next.version.write)
+  if change is some(next) { :changed(next.version.write) } else { :unchanged }
+}
+
+fn sequel_of(commits: Commits, name: [u8], lost: Mention, wrote: Mention) -> Sequel {
+  claim every history: History, row: Text {
+    if commits.are_to(history, row) and sets(history, row, name, wrote) {
+      is_sequel(history, row, name, lost, wrote, result)
+    }
   }
+
+  repair = repair_of(commits, name, lost, wrote)
+  Sequel { restored_at: repair?.version.write, ending: ending_of(commits, name, repair else wrote) }
 }
 
 // A read that saw its own write shows nothing of what had been committed.

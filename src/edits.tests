@@ -25,12 +25,13 @@ fn describe(entry: Entry) -> Text {
 }
 
 fn describe_sequel(sequel: Sequel) -> Text {
-  match sequel {
+  ending: Text = match sequel.ending {
     :unchanged => "unchanged"
-    :restored(write, then) => "restored@{write} {describe_sequel(then)}"
     :changed(write) => "changed@{write}"
     :unknown_from(write) => "unknown@{write}"
   }
+
+  if sequel.restored_at is some(write) { "restored@{write} {ending}" } else { ending }
 }
 
 fn race(seen: Str, theirs: Str, ours: Str) -> Text {

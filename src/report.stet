@@ -4,7 +4,7 @@ import printf
 import time
 import unicode
 import ./analysis { Analysis }
-import ./edits { Entry, Finding, Kind, Sequel }
+import ./edits { Ending, Entry, Finding, Kind, Sequel }
 import ./fields { Names }
 import ./grouping { Outcome, Position, Transaction }
 import ./history { History }
@@ -126,7 +126,7 @@ fn count_edits(findings: [Finding]) -> Text {
     Finding { entries, may_have_lost_more } = finding
     lost += entries.count(entry => entry.kind is not :was_unknown)
     unchanged += entries.count(
-      entry => entry.kind is not :was_unknown and entry.sequel is :unchanged
+      entry => entry.kind is not :was_unknown and entry.sequel.is_unchanged()
     )
     unsure += entries.count(entry => entry.kind is :was_unknown)
     if may_have_lost_more { unsure += 1 }
@@ -158,14 +158,18 @@ table describe_kind(kind: Kind) -> Str {
   :was_unknown => "unsure"
 }
 
-fn Report.sequel_text(self, sequel: Sequel) -> Text {
-  match sequel {
+fn Report.ending_text(self, ending: Ending) -> Text {
+  match ending {
     :unchanged => "unchanged since"
-    :restored(write, :unchanged) => "restored at {@place(write)}"
-    :restored(write, then) => "restored at {@place(write)}, then {@sequel_text(then)}"
     :changed(write) => "changed at {@place(write)}"
     :unknown_from(write) => "unknown from {@place(write)}"
   }
+}
+
+fn Report.sequel_text(self, sequel: Sequel) -> Text {
+  repair = sequel.restored_at else return @ending_text(sequel.ending)
+  if sequel.ending is :unchanged { return "restored at {@place(repair)}" }
+  "restored at {@place(repair)}, then {@ending_text(sequel.ending)}"
 }
 
 fn field_text(name: [u8], value: [u8]) -> Text {

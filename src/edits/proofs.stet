@@ -17,14 +17,8 @@ pub proof fn only_surviving_writes_count(
       and value_at(history, mention.version.write, entry.name) == mention.value
   }
 
-  claim if entry.sequel is :restored(write, _) | :changed(write) | :unknown_from(write) {
-    history.survives(write)
-  }
-
-  claim if entry.sequel is :restored(_, then)
-      and then is :restored(write, _) | :changed(write) | :unknown_from(write) {
-    history.survives(write)
-  }
+  claim if entry.sequel.restored_at is some(write) { history.survives(write) }
+  claim if entry.sequel.ending is :changed(write) | :unknown_from(write) { history.survives(write) }
 
   // A read can show a write that's undone later, if the write is its own transaction's.
   claim if entry.was is some(was) {
@@ -50,11 +44,11 @@ pub proof fn changed_fields_are_not_called_unchanged(
   require is_finding(history, ignored, update, finding) and finding.entries.has(entry)
   require is_version(history, update.row, later) and later.commit > update.version.commit
 
-  claim if is_blank(history, update.row, later) { entry.sequel is not :unchanged }
+  claim if is_blank(history, update.row, later) { not entry.sequel.is_unchanged() }
   claim every value: [u8] {
     if sets(history, update.row, entry.name, Mention { version: later, value })
         and value != entry.wrote.value {
-      entry.sequel is not :unchanged
+      not entry.sequel.is_unchanged()
     }
   }
 }
@@ -73,7 +67,7 @@ pub proof fn edits_lost_again_are_not_called_restored(
   require is_update(history, update)
   require is_finding(history, ignored, update, finding) and finding.entries.has(entry)
   require is_version(history, update.row, repair)
-    and entry.sequel == :restored(repair.write, :unchanged)
+    and entry.sequel == Sequel { restored_at: repair.write, ending: :unchanged }
   require is_version(history, update.row, later) and later.commit >= repair.commit
 
   claim not is_blank(history, update.row, later)
@@ -86,7 +80,7 @@ pub proof fn edits_lost_again_are_not_called_restored(
   spec restoring = Mention { version: repair, value: entry.lost.value }
   prove is_sequel(history, update.row, entry.name, entry.lost, entry.wrote, entry.sequel)
   prove sets(history, update.row, entry.name, restoring)
-    and is_sequel(history, update.row, entry.name, entry.lost, restoring, :unchanged)
+    and is_ending(history, update.row, entry.name, restoring, :unchanged)
 }
 
 // The harm: an update is said to have lost no edit, though its commit replaced a value that differs
@@ -139,12 +133,12 @@ proof fn one_sequel(
   row: Str,
   name: [u8],
   lost: Mention,
-  held: Mention,
+  wrote: Mention,
   a: Sequel,
   b: Sequel,
 ) {
-  require is_sequel(history, row, name, lost, held, a)
-    and is_sequel(history, row, name, lost, held, b)
+  require is_sequel(history, row, name, lost, wrote, a)
+    and is_sequel(history, row, name, lost, wrote, b)
 
   claim a == b
 }

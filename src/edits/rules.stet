@@ -43,31 +43,16 @@ spec fn is_next_change(
     and not any_blank(history, row, after, change.version.commit + 1)
 }
 
-// Whether `sequel` names the first commit after `held` that was blank or changed the field, if any
-// did. If that restored it, the same goes for the commits after that.
-spec fn is_sequel(
-  history: History,
-  row: Str,
-  name: [u8],
-  lost: Mention,
-  held: Mention,
-  sequel: Sequel,
-) -> Bool {
+// Whether `ending` names the first commit after `held` that was blank or changed the field, if any
+// did.
+spec fn is_ending(history: History, row: Str, name: [u8], held: Mention, ending: Ending) -> Bool {
   opaque
   after = held.version.commit + 1
   end = history.grouping.statements.size
-  match sequel {
+  match ending {
     :unchanged => lasts(history, row, name, held, end) and not any_blank(history, row, after, end)
-    :restored(write, then) => any change: Mention {
-      is_next_change(history, row, name, held, change)
-        and change.version.write == write
-        and change.value == lost.value
-        and is_sequel(history, row, name, lost, change, then)
-    }
     :changed(write) => any change: Mention {
-      is_next_change(history, row, name, held, change)
-        and change.version.write == write
-        and change.value != lost.value
+      is_next_change(history, row, name, held, change) and change.version.write == write
     }
     :unknown_from(write) => any first: Version {
       is_blank(history, row, first)
@@ -78,6 +63,39 @@ spec fn is_sequel(
           if is_blank(history, row, blank) and after <= blank.commit { is_no_newer(first, blank) }
         }
     }
+  }
+}
+
+// Whether `repair` is the next change after `wrote`, and gives the field its lost value back.
+spec fn is_repair(
+  history: History,
+  row: Str,
+  name: [u8],
+  lost: Mention,
+  wrote: Mention,
+  repair: Mention,
+) -> Bool {
+  is_next_change(history, row, name, wrote, repair) and repair.value == lost.value
+}
+
+// Whether `sequel` names the repair if there was one, and then what came next.
+spec fn is_sequel(
+  history: History,
+  row: Str,
+  name: [u8],
+  lost: Mention,
+  wrote: Mention,
+  sequel: Sequel,
+) -> Bool {
+  opaque
+  match sequel.restored_at {
+    some(write) => any repair: Mention {
+      is_repair(history, row, name, lost, wrote, repair)
+        and repair.version.write == write
+        and is_ending(history, row, name, repair, sequel.ending)
+    }
+    none => is_ending(history, row, name, wrote, sequel.ending)
+      and every change: Mention { not is_repair(history, row, name, lost, wrote, change) }
   }
 }
 
