@@ -87,22 +87,19 @@ spec fn has_mention(trails: Map<[u8], Trail>, name: [u8], mention: Mention) -> B
 }
 
 // Whether it has all that the commits to `row` did, and nothing else.
-pub spec fn Commits.are_to(self, history: History, row: Str) -> Bool {
+pub spec fn Commits.are_to(self, history: History, ignored: Names, row: Str) -> Bool {
   (every version: Version { @blanks.has(version) == is_blank(history, row, version) })
+    and (every version: Version {
+      @edits.has(version) == may_edit(history, ignored, row, version)
+    })
     and every name: [u8], mention: Mention {
       has_mention(@trails, name, mention) == sets(history, row, name, mention)
     }
 }
 
-pub spec fn Commits.ignore(self, history: History, ignored: Names, row: Str) -> Bool {
-  every version: Version {
-    @edits.has(version) == may_edit(history, ignored, row, version)
-  }
-}
-
 pub fn Commits.new(versions: Versions, ignored: Names, row: Str) -> Commits {
   from versions
-  claim result.are_to(versions.history, row) and result.ignore(versions.history, ignored, row)
+  claim result.are_to(versions.history, ignored, row)
 
   history = versions.history
   writes = versions.committed_in(row, 0, history.grouping.statements.size)
@@ -197,14 +194,14 @@ fn add_mentions(version: Version, fields: Fields, edit trails: Map<[u8], Trail>)
 // Some commit has to have set the field.
 pub fn Commits.trail(self, name: [u8]) -> read Trail {
   from self
-  claim every history: History, row: Text, mention: Mention {
-    if @are_to(history, row) {
+  claim every history: History, ignored: Names, row: Text, mention: Mention {
+    if @are_to(history, ignored, row) {
       result.mentions.has(mention) == sets(history, row, name, mention)
     }
   }
 
-  claim every history: History, row: Text, mention: Mention, end: Int {
-    if @are_to(history, row) {
+  claim every history: History, ignored: Names, row: Text, mention: Mention, end: Int {
+    if @are_to(history, ignored, row) {
       result.keeps(mention, end) == lasts(history, row, name, mention, end)
     }
   }
@@ -241,8 +238,8 @@ pub fn Commits.has_edit_in(self, start: Int, end: Int) -> Bool {
 // may have done so last.
 pub fn Commits.value_before(self, name: [u8], position: Int) -> [u8]? {
   from self
-  claim every history: History, row: Text, value: [u8] {
-    if @are_to(history, row) {
+  claim every history: History, ignored: Names, row: Text, value: [u8] {
+    if @are_to(history, ignored, row) {
       (result == value) == had(history, row, name, value, position)
     }
   }

@@ -53,16 +53,16 @@ fn kind_of(was: [u8]?, lost: [u8], wrote: [u8]) -> Kind? {
 // The next change after `wrote`, if it restored `lost` and no commit up to it is blank.
 fn repair_of(commits: Commits, name: [u8], lost: Mention, wrote: Mention) -> Mention? {
   from commits
-  claim every history: History, row: Text, change: Mention {
-    if commits.are_to(history, row) and sets(history, row, name, wrote) {
+  claim every history: History, ignored: Names, row: Text, change: Mention {
+    if commits.are_to(history, ignored, row) and sets(history, row, name, wrote) {
       (result == change) == is_repair(history, row, name, lost, wrote, change)
     }
   }
 
   after = wrote.version.commit + 1
   first_change = commits.trail(name).first_change_from(after)
-  prove every history: History, row: Text, next: Mention {
-    if commits.are_to(history, row)
+  prove every history: History, ignored: Names, row: Text, next: Mention {
+    if commits.are_to(history, ignored, row)
         and sets(history, row, name, wrote)
         and is_next_change(history, row, name, wrote, next) {
       first_change == next
@@ -82,8 +82,8 @@ fn repair_of(commits: Commits, name: [u8], lost: Mention, wrote: Mention) -> Men
 
 // What became of the value that `held` set.
 fn ending_of(commits: Commits, name: [u8], held: Mention) -> Ending {
-  claim every history: History, row: Text {
-    if commits.are_to(history, row) and sets(history, row, name, held) {
+  claim every history: History, ignored: Names, row: Text {
+    if commits.are_to(history, ignored, row) and sets(history, row, name, held) {
       is_ending(history, row, name, held, result)
     }
   }
@@ -92,8 +92,8 @@ fn ending_of(commits: Commits, name: [u8], held: Mention) -> Ending {
   change = commits.trail(name).first_change_from(after)
   if commits.first_blank_from(after) is some(blank)
       and not (change is some(earlier) and earlier.version.commit < blank.commit) {
-    prove every history: History, row: Text {
-      if commits.are_to(history, row) and sets(history, row, name, held) {
+    prove every history: History, ignored: Names, row: Text {
+      if commits.are_to(history, ignored, row) and sets(history, row, name, held) {
         is_blank(history, row, blank) and lasts(history, row, name, held, blank.commit)
       }
     }
@@ -101,8 +101,10 @@ fn ending_of(commits: Commits, name: [u8], held: Mention) -> Ending {
     return :unknown_from(blank.write)
   }
 
-  prove every history: History, row: Text {
-    if commits.are_to(history, row) and sets(history, row, name, held) and change is some(next) {
+  prove every history: History, ignored: Names, row: Text {
+    if commits.are_to(history, ignored, row)
+        and sets(history, row, name, held)
+        and change is some(next) {
       is_next_change(history, row, name, held, next)
     }
   }
@@ -111,8 +113,8 @@ fn ending_of(commits: Commits, name: [u8], held: Mention) -> Ending {
 }
 
 fn sequel_of(commits: Commits, name: [u8], lost: Mention, wrote: Mention) -> Sequel {
-  claim every history: History, row: Text {
-    if commits.are_to(history, row) and sets(history, row, name, wrote) {
+  claim every history: History, ignored: Names, row: Text {
+    if commits.are_to(history, ignored, row) and sets(history, row, name, wrote) {
       is_sequel(history, row, name, lost, wrote, result)
     }
   }
@@ -173,7 +175,7 @@ fn judge_field(
 ) -> Verdict {
   from commits, seen, name
   spec history = reads.versions.history
-  proved require commits.are_to(history, update.row)
+  proved require any ignored: Names { commits.are_to(history, ignored, update.row) }
   proved require seen.get(name) == value_read(history, update, name)
   claim (result is :unharmed) == is_unharmed(history, update, name)
   claim if result is :listed(entry) {
@@ -207,8 +209,7 @@ fn judge_field(
 fn judge(reads: Reads, commits: Commits, ignored: Names, update: Update) -> Finding {
   from reads, commits
   spec history = reads.versions.history
-  proved require is_update(history, update) and commits.are_to(history, update.row)
-  proved require commits.ignore(history, ignored, update.row)
+  proved require is_update(history, update) and commits.are_to(history, ignored, update.row)
   claim is_finding(history, ignored, update, result)
 
   Version { commit, write } = update.version
@@ -263,9 +264,7 @@ pub fn find_lost_edits(reads: Reads, ignored: Names, lost_updates: [Update]) -> 
 
   var findings = List<Finding>(), by_row = Map<Text, Commits>()
   for at, update in lost_updates {
-    invariant every row, commits in by_row {
-      commits.are_to(history, row) and commits.ignore(history, ignored, row)
-    }
+    invariant every row, commits in by_row { commits.are_to(history, ignored, row) }
 
     invariant findings.size == at
     invariant every done in 0..at {
