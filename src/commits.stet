@@ -17,7 +17,12 @@ pub spec fn is_blank(history: History, row: Str, version: Version) -> Bool {
 }
 
 // Whether this is a surviving write to `row` that's blank, or names a field that isn't ignored.
-pub spec fn may_edit(history: History, ignored: Names, row: Str, version: Version) -> Bool {
+pub spec fn is_unignored_write(
+  history: History,
+  ignored: Names,
+  row: Str,
+  version: Version,
+) -> Bool {
   opaque
   is_version(history, row, version)
     and (is_blank(history, row, version) or any name: [u8] {
@@ -76,11 +81,11 @@ pub spec fn had(history: History, row: Str, name: [u8], value: [u8], position: I
 }
 
 pub type Commits {
-  trails: Map<[u8], Trail>,  // By the field's name.
-  blanks: List<Version>,     // The writes without fields, oldest first.
-  edits: List<Version>,      // All but the writes that name only ignored fields, oldest first.
+  trails: Map<[u8], Trail>,         // By the field's name.
+  blank_writes: List<Version>,      // Those without fields, oldest first.
+  unignored_writes: List<Version>,  // All but those that name only ignored fields, oldest first.
 }
-  claim is_oldest_first(@blanks) and is_oldest_first(@edits)
+  claim is_oldest_first(@blank_writes) and is_oldest_first(@unignored_writes)
 
 spec fn has_mention(trails: Map<[u8], Trail>, name: [u8], mention: Mention) -> Bool {
   trails.get(name) is some(trail) and trail.mentions.has(mention)
@@ -88,9 +93,11 @@ spec fn has_mention(trails: Map<[u8], Trail>, name: [u8], mention: Mention) -> B
 
 // Whether it has all that the commits to `row` did, and nothing else.
 pub spec fn Commits.are_to(self, history: History, ignored: Names, row: Str) -> Bool {
-  (every version: Version { @blanks.has(version) == is_blank(history, row, version) })
+  (every version: Version {
+    @blank_writes.has(version) == is_blank(history, row, version)
+  })
     and (every version: Version {
-      @edits.has(version) == may_edit(history, ignored, row, version)
+      @unignored_writes.has(version) == is_unignored_write(history, ignored, row, version)
     })
     and every name: [u8], mention: Mention {
       has_mention(@trails, name, mention) == sets(history, row, name, mention)
@@ -103,15 +110,18 @@ pub fn Commits.new(versions: Versions, ignored: Names, row: Str) -> Commits {
 
   history = versions.history
   writes = versions.committed_in(row, 0, history.grouping.statements.size)
-  var trails = Map<[u8], Trail>(), blanks = List<Version>(), edits = List<Version>()
+  var trails = Map<[u8], Trail>()
+  var blank_writes = List<Version>()
+  var unignored_writes = List<Version>()
   for at, version in writes {
-    invariant is_oldest_first(blanks) and is_oldest_first(edits)
+    invariant is_oldest_first(blank_writes) and is_oldest_first(unignored_writes)
     invariant every other: Version {
-      edits.has(other) == (writes[..at].has(other) and may_edit(history, ignored, row, other))
+      unignored_writes.has(other)
+        == (writes[..at].has(other) and is_unignored_write(history, ignored, row, other))
     }
 
     invariant every blank: Version {
-      blanks.has(blank) == (writes[..at].has(blank) and is_blank(history, row, blank))
+      blank_writes.has(blank) == (writes[..at].has(blank) and is_blank(history, row, blank))
     }
 
     invariant every name: [u8], mention: Mention {
@@ -122,11 +132,11 @@ pub fn Commits.new(versions: Versions, ignored: Names, row: Str) -> Commits {
     }
 
     noted = fields_of(history.statement(version.write).note)
-    prove may_edit(history, ignored, row, version) == not are_all_ignored(noted, ignored)
-    if not are_all_ignored(noted, ignored) { edits.push(version) }
+    prove is_unignored_write(history, ignored, row, version) == not are_all_ignored(noted, ignored)
+    if not are_all_ignored(noted, ignored) { unignored_writes.push(version) }
     match noted {
       some(fields) => add_mentions(version, fields, edit trails)
-      none => blanks.push(version)
+      none => blank_writes.push(version)
     }
   }
 
@@ -144,7 +154,7 @@ pub fn Commits.new(versions: Versions, ignored: Names, row: Str) -> Commits {
     prove every other in writes { not replaces(history, name, other, mention.version) }
   }
 
-  Commits { trails, blanks, edits }
+  Commits { trails, blank_writes, unignored_writes }
 }
 
 // A note without fields may have set anything, so it can't be ignored.
@@ -211,26 +221,27 @@ pub fn Commits.trail(self, name: [u8]) -> read Trail {
 
 // The first write without fields in the first blank commit from `position` on.
 pub fn Commits.first_blank_from(self, position: Int) -> Version? {
-  claim if result is some(first) { @blanks.has(first) and position <= first.commit }
-  claim every blank in @blanks {
+  claim if result is some(first) { @blank_writes.has(first) and position <= first.commit }
+  claim every blank in @blank_writes {
     if position <= blank.commit { result is some(first) and is_no_newer(first, blank) }
   }
 
-  @blanks.get(@blanks.partition_point(blank => blank.commit < position))
+  @blank_writes.get(@blank_writes.partition_point(blank => blank.commit < position))
 }
 
 // Whether any commit in start..end is blank.
 pub fn Commits.has_blank_in(self, start: Int, end: Int) -> Bool {
-  claim result == any blank in @blanks { start <= blank.commit < end }
+  claim result == any blank in @blank_writes { start <= blank.commit < end }
 
   @first_blank_from(start) is some(blank) and blank.commit < end
 }
 
 // Whether any commit in start..end is blank, or sets a field that isn't ignored.
-pub fn Commits.has_edit_in(self, start: Int, end: Int) -> Bool {
-  claim result == any version in @edits { start <= version.commit < end }
+pub fn Commits.has_unignored_write_in(self, start: Int, end: Int) -> Bool {
+  claim result == any version in @unignored_writes { start <= version.commit < end }
 
-  @edits.get(@edits.partition_point(version => version.commit < start)) is some(first)
+  @unignored_writes.get(@unignored_writes.partition_point(version => version.commit < start))
+      is some(first)
     and first.commit < end
 }
 

@@ -1,7 +1,7 @@
 // Compares the fields in notes, to say which edits a lost update lost and what became of them.
 part edits/rules, edits/proofs
 
-import ./commits { Commits, any_blank, had, is_blank, lasts, may_edit, sets, value_at }
+import ./commits { Commits, any_blank, had, is_blank, is_unignored_write, lasts, sets, value_at }
 import ./fields { Fields, Names, fields_of }
 import ./grouping { Position }
 import ./history { History }
@@ -248,9 +248,9 @@ fn judge(reads: Reads, commits: Commits, ignored: Names, update: Update) -> Find
     }
   }
 
-  prove commits.has_edit_in(write, commit) == is_overlapped(history, ignored, update)
+  prove commits.has_unignored_write_in(write, commit) == is_overlapped(history, ignored, update)
   may_have_lost_more =
-    commits.has_edit_in(write, commit) or (entries.is_empty() and has_possible_clash)
+    commits.has_unignored_write_in(write, commit) or (entries.is_empty() and has_possible_clash)
   Finding { entries, may_have_lost_more }
 }
 

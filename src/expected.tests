@@ -7,7 +7,7 @@ pub type Expected { run: Run, database: Database, decimals: Int }
 
 pub fn Expected.new(run: Run) -> Expected {
   database = play(run)
-  fractions = database.entries.map(entry => (entry.nanos % 1_000_000_000).zero_pad(9))
+  fractions = database.logged_at.map(logged => (logged.nanos % 1_000_000_000).zero_pad(9))
   var decimals = 9
   while decimals > 3 and fractions.all(digits => digits[decimals - 3..decimals] == "000") {
     decimals -= 3
@@ -24,8 +24,8 @@ pub fn Expected.exit_code(self) -> Int {
 }
 
 pub fn Expected.error(self) -> Text {
-  entry = @database.entries[@database.stray_rollbacks.first() else return ""]
-  "txlog: {log_name(entry.file)}:{entry.line}: rollback to with no transaction open\n"
+  logged = @database.logged_at[@database.stray_rollbacks.first() else return ""]
+  "txlog: {log_name(logged.file)}:{logged.line}: rollback to with no transaction open\n"
 }
 
 pub fn Expected.lines(self, lists_all: Bool) -> List<Text> {
@@ -67,12 +67,16 @@ fn Expected.outcome(self, steps: [Int]) -> Str {
 }
 
 fn Expected.place(self, at: Int) -> Text {
-  entry = @database.entries[at]
-  if @run.layout is :single { "line {entry.line}" } else { "{log_name(entry.file)}:{entry.line}" }
+  logged = @database.logged_at[at]
+  if @run.layout is :single {
+    "line {logged.line}"
+  } else {
+    "{log_name(logged.file)}:{logged.line}"
+  }
 }
 
 fn Expected.time(self, at: Int) -> Text {
-  @database.entries[at].timestamp().format_fixed(@decimals)
+  @database.logged_at[at].timestamp().format_fixed(@decimals)
 }
 
 fn Expected.owner(self, at: Int) -> Text {
@@ -188,8 +192,8 @@ fn Expected.warnings(self) -> List<Text> {
       )
     }
 
-    file = @database.entries[at].file
-    if @run.is_cut and @database.entries[at + 1..].all(later => later.file != file) {
+    file = @database.logged_at[at].file
+    if @run.is_cut and @database.logged_at[at + 1..].all(later => later.file != file) {
       lines.push("{start} no line end, so it may be cut short")
     }
   }

@@ -1,4 +1,5 @@
 // Reads the NAME=VALUE fields of a note.
+import ./log { space_or_tab }
 
 // From each name to its value, quotes included.
 pub type Fields = Map<[u8], [u8]>
@@ -16,7 +17,6 @@ table quoting_after(quoting: Quoting, byte: u8) -> Quoting {
   :escaped | _    => :inside
 }
 
-const blanks = ascii_set(" \t")
 const not_in_names = ascii_set("=\" \t")
 
 // Whether any note could have a field of this name.
@@ -30,7 +30,7 @@ fn starts_with_field(text: [u8]) -> Bool {
 fn split_before_fields(note: [u8]) -> List<[u8]>? {
   var parts = List<[u8]>(), start = 0, quoting = Quoting.outside
   for at, byte in note {
-    if quoting is :outside and blanks.has(byte) and starts_with_field(note[at + 1..]) {
+    if quoting is :outside and space_or_tab.has(byte) and starts_with_field(note[at + 1..]) {
       parts.push(note[start..at])
       start = at + 1
     }
@@ -51,7 +51,7 @@ pub fn fields_of(note: [u8]) -> Fields? {
 
   var fields: Fields = Map()
   for part in try split_before_fields(note) {
-    (name, some(value)) = part.trim_chars(blanks).cut('=') else continue
+    (name, some(value)) = part.trim_chars(space_or_tab).cut('=') else continue
     if is_name(name) { fields[name] = value }
   }
 

@@ -41,11 +41,12 @@ pub table Problem | message: LogLine {
 
 pub data BadLine { place: Place, problem: Problem }
 
-const blank = ascii_set(" \t")
+// What separates words, in a statement and in its note.
+pub const space_or_tab = ascii_set(" \t")
 
 // Returns the first word of trimmed text, and the rest of it.
 fn cut_word(text: Str) -> (Str, Str) {
-  end = text.find_in(blank) else text.size
+  end = text.find_in(space_or_tab) else text.size
   (text[..end], text[end..].trim_start())
 }
 
@@ -93,9 +94,9 @@ fn parse_time(stamp: Str) -> time.Timestamp {
   time.Timestamp.from_stand_in((next_second - 1, 999_999_999)) else fail Problem.bad_time
 }
 
-// Puts U+FFFD in place of what isn't UTF-8 in a trimmed line's note. Such bytes are refused
-// anywhere else, since replacing them could make two names the same.
-fn repair_note(line: [u8]) -> Text {
+// Returns a trimmed line as text, with U+FFFD in place of what isn't UTF-8 in its note. Such bytes
+// are refused anywhere else, since replacing them could make two names the same.
+fn lossy_line(line: [u8]) -> Text {
   text = line.utf8_lossy()
   (_, after_stamp) = cut_word(text)
   (_, statement) = cut_word(after_stamp)
@@ -116,15 +117,15 @@ fn parse_line(line: [u8], place: Place, has_line_end: Bool) -> Statement? {
   trimmed = line.trim()
   if trimmed.is_empty() or trimmed.starts_with("#") { return none }
 
-  text = trimmed.utf8() else repair_note(trimmed)[..]  // Slicing saves copying a valid line.
+  text = trimmed.utf8() else lossy_line(trimmed)[..]  // Slicing saves copying a valid line.
   (stamp, after_stamp) = cut_word(text)
   (connection, rest) = cut_word(after_stamp)
   if rest.is_empty() { fail Problem.too_short }
   logged_at = parse_time(stamp)
-  (action, repaired_note) = parse_action(rest)
+  (action, lossy_note) = parse_action(rest)
 
   // Notes are compared byte for byte, so this comes from the line. The two agree up to the note.
-  note = trimmed[text.size - repaired_note.size..]
+  note = trimmed[text.size - lossy_note.size..]
   Statement { place, time: logged_at, connection, action, note, has_line_end }
 }
 

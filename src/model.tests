@@ -90,15 +90,15 @@ pub data Run {
 }
 
 // Where a step was logged, and how long after the run began.
-pub data Entry { file: Int, line: Int, nanos: Int }
+pub data LoggedAt { file: Int, line: Int, nanos: Int }
 
-pub fn Entry.timestamp(self) -> time.Timestamp {
+pub fn LoggedAt.timestamp(self) -> time.Timestamp {
   time.Timestamp.from_nanos(1_799_226_000_000_000_000 + @nanos)  // From 2027-01-06T09:00:00Z.
 }
 
 // The steps are already in their true order, so nothing here sorts.
-fn Run.entries(self) -> List<Entry> {
-  var entries = List<Entry>()
+fn Run.logged_at(self) -> List<LoggedAt> {
+  var logged_at = List<LoggedAt>()
   for at, step in @steps {
     file = match @layout {
       :single => 0
@@ -107,20 +107,20 @@ fn Run.entries(self) -> List<Entry> {
     }
 
     // A tie means that the earlier log was first, so a step that goes back to one can't tie.
-    previous = entries.last() else Entry { file: 0, line: 0, nanos: 0 }
+    previous = logged_at.last() else LoggedAt { file: 0, line: 0, nanos: 0 }
     wait = max(step.wait.nanos, if file < previous.file { 1 } else { 0 })
-    line = entries.count(entry => entry.file == file) + 1
-    entries.push(Entry { file, line, nanos: previous.nanos + wait })
+    line = logged_at.count(logged => logged.file == file) + 1
+    logged_at.push(LoggedAt { file, line, nanos: previous.nanos + wait })
   }
 
-  entries
+  logged_at
 }
 
 pub fn Run.logs(self) -> List<Text> {
   var logs: List<Text> = List.filled(@layout.log_count, "")
-  for at, entry in @entries() {
+  for at, logged in @logged_at() {
     step = @steps[at]
-    logs[entry.file].add("{entry.timestamp()} {step.client.name} {step.statement()}\n")
+    logs[logged.file].add("{logged.timestamp()} {step.client.name} {step.statement()}\n")
   }
 
   if @is_cut { logs.map(text => copy text.trim_suffix("\n")) } else { logs }
@@ -156,7 +156,7 @@ pub const idle_limit = 1.5s
 
 pub data Database {
   autocommit: Bool,
-  entries: List<Entry>,
+  logged_at: List<LoggedAt>,
   already_begun: Set<Client>,  // The clients that are still in a transaction from before the log.
   endings_without_begin: Set<Int> = Set(),
   stray_rollbacks: List<Int> = [],  // The rollbacks to a savepoint that were outside a transaction.
@@ -194,7 +194,7 @@ fn Database.restore(edit self, edit session: Session, take kept: List<Write>) {
 }
 
 fn Database.note_pause(edit self, from: Int, to: Int) {
-  nanos = @entries[to].nanos - @entries[from].nanos
+  nanos = @logged_at[to].nanos - @logged_at[from].nanos
   if nanos >= idle_limit.micros() * 1000 { @observed.long_pauses[from] = nanos / 1000 * 1us }
 }
 
@@ -202,7 +202,7 @@ fn Database.run(edit self, at: Int, step: Step) {
   is_new = not @sessions.has(step.client)
   var session = @sessions.swap_remove(step.client) else Session { id: @started, last_active: at }
   if is_new { @started += 1 }
-  @observed.places.push((@entries[at].file, @entries[at].line))
+  @observed.places.push((@logged_at[at].file, @logged_at[at].line))
   @observed.owners.push(session.id)
   @note_pause(session.last_active, at)
   session.last_active = at
@@ -265,7 +265,7 @@ fn Run.starts_in_transaction(self, client: Client) -> Bool {
 
 pub fn play(run: Run) -> Database {
   already_begun = Set.of(Client.all.filter(client => run.starts_in_transaction(client)))
-  var database = Database { autocommit: run.autocommit, entries: run.entries(), already_begun }
+  var database = Database { autocommit: run.autocommit, logged_at: run.logged_at(), already_begun }
   for at, step in run.steps { database.run(at, step) }
   for session in database.sessions.values() {
     database.note_pause(session.last_active, run.steps.size - 1)

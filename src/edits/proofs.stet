@@ -122,7 +122,7 @@ pub proof fn overlapped_updates_are_unsure(
   theirs: Version,
 ) {
   require is_update(history, update) and is_finding(history, ignored, update, finding)
-  require may_edit(history, ignored, update.row, theirs)
+  require is_unignored_write(history, ignored, update.row, theirs)
   require update.version.write < theirs.commit < update.version.commit
 
   claim finding.may_have_lost_more
@@ -189,7 +189,7 @@ pub proof fn ignored_fields_leave_no_doubt(
   require is_finding(history, ignored, update, finding) and finding.may_have_lost_more
 
   claim any version: Version {
-    may_edit(history, ignored, update.row, version)
+    is_unignored_write(history, ignored, update.row, version)
       and update.reading < version.commit <= update.version.commit
   }
 }

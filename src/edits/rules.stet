@@ -125,7 +125,7 @@ spec fn meets_a_blank(history: History, update: Update) -> Bool {
 // Whether a write overlaps the update, other than one that names only ignored fields.
 spec fn is_overlapped(history: History, ignored: Names, update: Update) -> Bool {
   any other: Version {
-    overlaps(history, other, update) and may_edit(history, ignored, update.row, other)
+    overlaps(history, other, update) and is_unignored_write(history, ignored, update.row, other)
   }
 }
 
