@@ -13,6 +13,22 @@ test "reads files or standard input" with scenarios {
   })
 }
 
+test "errors and the report give a log's name as it was typed, but safe to print" with scenarios {
+  (name, in_errors, in_report) =
+    each(("my é.log", "my é.log", "my é.log"), ("a\u{1b}.log", `a\x1b.log`, "a\u{fffd}.log"))
+  with_tool(() => {
+    expect run_command("'{name}'").stderr == "txlog: {in_errors}: no such file or folder\n"
+
+    write_file(name, "cut off")
+    expect run_command("- '{name}'").stderr.starts_with("txlog: {in_errors}:1: expected ")
+
+    write_file(name, log_text("a rollback to s"))
+    expect run_command("--autocommit - '{name}'").stderr
+      == "txlog: {in_errors}:1: rollback to with no transaction open\n"
+    expect run_command("- '{name}'").stdout.contains("\n  {in_report}:1  T1 (a)  rollback to s: ")
+  })
+}
+
 test "a log with no statements gets only the summary" with scenarios {
   with_tool(() => {
     input = "# nothing was logged today\n\n"
