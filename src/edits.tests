@@ -1,12 +1,11 @@
-import ./helpers { history_of }
+import ./helpers { reads_of }
 import ./updates { find_lost_updates, find_updates }
-import ./versions { Versions }
 
 fn shown(mention: Mention) -> Text { "{mention.value.utf8_lossy()}@{mention.version.write}" }
 
 // The findings, with each entry as "NAME KIND WAS LOST@POSITION WROTE@POSITION SEQUEL".
 fn found(script: Str, ignoring: Str = "") -> Text {
-  reads = Reads(Versions(history_of(script)))
+  reads = reads_of(script)
   lost_updates = find_lost_updates(reads, find_updates(reads))
   ignored: Names = Set.of(ignoring.words().map(name => copy name.bytes))
   find_lost_edits(reads, ignored, lost_updates)

@@ -2,6 +2,8 @@ import time
 import ./grouping
 import ./history { History }
 import ./log
+import ./reads { Reads }
+import ./versions { Versions }
 
 // Turns a script such as "a read x; b commit" into a log. Line 1 is at 09:00:01, line 2 at 09:00:02
 // and so on, so that an expected report's times match its places. A step that starts with # is a
@@ -21,12 +23,13 @@ pub fn log_text(script: Str) -> Text {
   text
 }
 
-pub fn statements_of(script: Str) -> List<log.Statement> { merge([log_text(script)]) }
+pub fn statements_of(script: Str) -> List<log.Statement> { merge([log_text(script).lines()]) }
 
-pub fn merge(logs: [Text]) -> List<log.Statement> {
+// Each log is given as its lines.
+pub fn merge(logs: [List<Str>]) -> List<log.Statement> {
   var collector = log.Collector.new()
-  for file, text in logs {
-    for index, line in text.lines() {
+  for file, lines in logs {
+    for index, line in lines {
       collector.add_line(line, log.Place { file, line: index + 1 }, has_line_end: true)
     }
   }
@@ -37,3 +40,5 @@ pub fn merge(logs: [Text]) -> List<log.Statement> {
 pub fn history_of(script: Str, mode: grouping.Mode = :implicit_begin) -> History {
   History(grouping.group(statements_of(script), mode))
 }
+
+pub fn reads_of(script: Str) -> Reads { Reads(Versions(history_of(script))) }

@@ -27,7 +27,7 @@ test "a transaction that's long but busy isn't idle" {
 // The listed length of a pause between two times, which are given as seconds past a minute.
 fn listed_length(from: Str, to: Str, limit: Duration) -> Duration? {
   text = "2027-01-06T09:00:{from}Z a read x\n2027-01-06T09:00:{to}Z a commit"
-  find_long_pauses(grouping.group(merge([text]), :implicit_begin), limit).first()?.length
+  find_long_pauses(grouping.group(merge([text.lines()]), :implicit_begin), limit).first()?.length
 }
 
 test "a pause is compared with the limit to the nanosecond" {

@@ -1,13 +1,6 @@
-fn collect(lines: [Str]) -> List<Statement> {
-  var collector = Collector.new()
-  for index, line in lines {
-    collector.add_line(line, Place { file: 0, line: index + 1 }, has_line_end: true)
-  }
+import ./helpers { merge }
 
-  collector.into_statements()
-}
-
-fn action_of(text: Str) -> Action { collect(["2027-01-06T09:00:00Z a {text}"])[0].action }
+fn action_of(text: Str) -> Action { merge([["2027-01-06T09:00:00Z a {text}"]])[0].action }
 
 fn problem_with(line: [u8]) -> Problem? {
   var collector = Collector.new()
@@ -19,10 +12,8 @@ fn problem_with(line: [u8]) -> Problem? {
 }
 
 test "reads a line's fields, however they're spaced" {
-  [statement] = collect([
-    "",
-    "# a comment",
-    " 2027-01-06T10:00:00.5+01:00 \t web-1  WRITE c/42  a  b ",
+  [statement] = merge([
+    ["", "# a comment", " 2027-01-06T10:00:00.5+01:00 \t web-1  WRITE c/42  a  b "],
   ]) else panic("one statement")
   expect statement.place.line == 3 and "{statement.time}" == "2027-01-06T09:00:00.5Z"
   expect statement.connection == "web-1" and statement.action == :write("c/42")
@@ -49,7 +40,7 @@ test "names and notes are kept exactly" (suffix: Text, remark: Text) {
   action: Action =
     each(:read(name), :write(name), :savepoint(name), :rollback_to(name), :release(name))
   note = if action is :read(_) | :write(_) { remark.trim() } else { "" }
-  statement = collect(["2027-01-06T09:00:00Z {name} {action.text()} {note}"])[0]
+  statement = merge([["2027-01-06T09:00:00Z {name} {action.text()} {note}"]])[0]
   expect statement.connection == name and statement.action == action and statement.note == note
 }
 
@@ -100,26 +91,30 @@ test "a byte that isn't UTF-8 is an error anywhere else in a statement" {
 test "no line is skipped unless it's blank or a comment" (start: Bool, rest: Text) {
   line = if start { "2027-01-06T09:00:00Z a {rest}" } else { rest }
   if problem_with(line) is none and not line.is_blank() and not line.trim().starts_with("#") {
-    expect collect([line]).size == 1
+    expect merge([[line]]).size == 1
   }
 }
 
 test "sorts by time, to the nanosecond, and keeps ties in order" {
-  statements = collect([
-    "2027-01-06T09:00:01.000000001Z a commit",
-    "2027-01-06T09:00:01Z c commit",
-    "2027-01-06T09:00:01Z b commit",
-    "2027-01-06T10:00:00+01:00 d commit",
+  statements = merge([
+    [
+      "2027-01-06T09:00:01.000000001Z a commit",
+      "2027-01-06T09:00:01Z c commit",
+      "2027-01-06T09:00:01Z b commit",
+      "2027-01-06T10:00:00+01:00 d commit",
+    ],
   ])
   expect statements.map(statement => statement.place.line) == [4, 2, 3, 1]
 }
 
 test "a leap second comes before the next day" {
-  statements = collect([
-    "2016-12-31T23:59:59.9Z a read x",
-    "2016-12-31T23:59:60.5Z b write x",
-    "2017-01-01T00:59:60.6+01:00 b commit",
-    "2017-01-01T00:00:00.1Z a write x",
+  statements = merge([
+    [
+      "2016-12-31T23:59:59.9Z a read x",
+      "2016-12-31T23:59:60.5Z b write x",
+      "2017-01-01T00:59:60.6+01:00 b commit",
+      "2017-01-01T00:00:00.1Z a write x",
+    ],
   ])
   expect statements.map(statement => statement.place.line) == [1, 2, 3, 4]
 }
@@ -148,12 +143,12 @@ fn Tick.line(self) -> Text {
 
 test "a log that's in order stays so, however its times are spelled" (ticks: List<Tick>) {
   lines = ticks.sorted_by(tick => (Int(tick.second), tick.nanos)).map(tick => tick.line())
-  expect collect(lines.map(line => line[..])).map(statement => statement.place.line)
+  expect merge([lines.map(line => line[..])]).map(statement => statement.place.line)
     == List.filled_by(ticks.size, index => index + 1)
 }
 
 test "refuses a connection whose time goes back" {
-  expect collect(["2027-01-06T09:00:01Z a begin", "2027-01-06T09:00:00Z a commit"]) fails BadLine {
+  expect merge([["2027-01-06T09:00:01Z a begin", "2027-01-06T09:00:00Z a commit"]]) fails BadLine {
     place: Place { file: 0, line: 2 },
     problem: :time_goes_back,
   }

@@ -282,8 +282,9 @@ pub fn Run.without_stray_rollbacks(self) -> Run {
 }
 
 fn deduce(run: Run) -> Observations {
-  history =
-    History(group(merge(run.logs()), if run.autocommit { :autocommit } else { :implicit_begin }))
+  logs = run.logs()
+  statements = merge(logs.map(text => text.lines()))
+  history = History(group(statements, if run.autocommit { :autocommit } else { :implicit_begin }))
   reads = Reads(Versions(history))
   var deduced = Observations {
     places: history.grouping.statements.map(logged => (logged.place.file, logged.place.line)),

@@ -1,8 +1,8 @@
-import ./helpers { history_of }
+import ./helpers { reads_of }
 
 // What the script's last statement, a read of x, saw.
 fn last_read_saw(script: Str) -> Source {
-  reads = Reads(Versions(history_of(script)))
+  reads = reads_of(script)
   reads.source(reads.versions.history.grouping.statements.size - 1, "x")
 }
 
@@ -25,6 +25,6 @@ test "a read sees its own write until that's undone" {
 }
 
 test "a later rollback doesn't change what a read saw" {
-  reads = Reads(Versions(history_of("a savepoint s; a write x; a read x; a rollback to s")))
+  reads = reads_of("a savepoint s; a write x; a read x; a rollback to s")
   expect reads.source(2, "x") == :own(1)
 }

@@ -1,9 +1,8 @@
-import ./helpers { history_of }
-import ./versions { Versions }
+import ./helpers { reads_of }
 
 // For each lost update, the positions of its read, the writes that it overwrote, and its write.
 fn lost(script: Str) -> Text {
-  reads = Reads(Versions(history_of(script)))
+  reads = reads_of(script)
   find_lost_updates(reads, find_updates(reads))
     .map(update => {
       overwritten = overwritten_by(reads, update).map(version => version.write)
