@@ -1,7 +1,6 @@
 // Gathers all that there is to report about the logs.
 import ./edits { Finding, find_lost_edits, is_finding }
 import ./fields { Names }
-import ./history { History }
 import ./idle { Pause, find_long_pauses, is_long_pause }
 import ./precision { decimals_for, is_fewest_exact }
 import ./reads { Reads }
@@ -77,5 +76,3 @@ pub fn Analysis.new(
     time_decimals,
   }
 }
-
-pub fn Analysis.history(self) -> read History { @reads.versions.history }

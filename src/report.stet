@@ -51,7 +51,7 @@ pub fn Report.write(self, add: fn([u8]) fails io.Error) {
   }
 }
 
-fn Report.history(self) -> read History { @analysis.history() }
+fn Report.history(self) -> read History { @analysis.reads.versions.history }
 
 fn heading(title: Str) -> Text { "\n{title}\n{"=".repeat(title.size)}\n" }
 
