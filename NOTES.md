@@ -28,7 +28,7 @@ These are the ones that neither SPEC.md nor README.md gives.
 ### Names and times
 - A connection's name means the same connection in every log, and can be reused after a disconnect.
 - Keywords and savepoints' names ignore ASCII case, and the names are shown as they were logged.
-  Connections and rows are compared exactly.
+  Connections' names are compared exactly.
 - Times are shown in UTC. Their digits after the ninth decimal place are dropped, so times that differ
   only there are ties.
 - A leap second counts as the last nanosecond before it, so the statements in it are ties. It's shown
@@ -45,7 +45,6 @@ These are the ones that neither SPEC.md nor README.md gives.
   back doesn't count as surviving.
 
 ### Lost updates
-- Under snapshot isolation, a repeated read sees older data than we say, and so can hide a lost update.
 - Any committed write counts as changing its row, even if its note is the same as before.
 - A transaction has at most one lost update and one overlap warning for each row, both at its last
   surviving write to it. The warning names the last overlapping write to be committed.
@@ -58,7 +57,7 @@ These are the ones that neither SPEC.md nor README.md gives.
 - A pause is compared with the limit to the nanosecond, and shown rounded down to the microsecond.
 
 ### Fields
-- A backslash outside quotes is an ordinary character, and a value can be empty.
+- A backslash outside quotes is an ordinary character.
 - In `a= b`, the value starts with its space, so it differs from `a=b`.
 - White space at either end of a note, even a form feed, isn't part of it, and so isn't in a field.
 - The first missed commit to set a field counts as changing it, whatever an earlier commit had set.

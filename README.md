@@ -1,9 +1,19 @@
 # txlog
 
-Rebuilds database transactions from interleaved connection logs. It shows the updates that silently
-overwrote each other, and the transactions that were left open while idle.
+txlog helps you find out why a customer's edit vanished from your database. You give it a log of what
+each connection read and wrote, and it rebuilds the transactions. It then shows each *lost update*,
+where one transaction read a row, another changed it, and the first wrote over that change without
+having seen it. It also lists the transactions that were left open while idle.
 
-Build it with `stet release -o out/txlog`, and then run:
+## Finding a lost update
+A log has one statement on each line, after its time and the name of its connection. A read or a write
+names a row, and can end with a note of the row's values. This line is from examples/shop.log:
+
+```
+2027-01-06T09:00:02.080Z web write customers/42 phone=555-0199 city=Leeds
+```
+
+From this folder, build the program with `stet release -o out/txlog`, and then run it on that log:
 
 ```
 $ out/txlog examples/shop.log
@@ -37,8 +47,29 @@ Open while idle
   4m30.01s  T2 (billing)  still open  end of log  line 3: write invoices/7 status=sending
 ```
 
-`txlog [options] [LOG...]` reads standard input if no log is named, or for `-`. It exits with 0 if no
-update was lost, 1 if one was, and 2 for an error.
+The timeline has a column for each transaction, and time runs down the page. Support read the customer's
+row at line 2. The web connection then saved a new phone number at line 5. Support never saw that, so
+its write at line 10 put the old number back. Below the timeline, the report shows that billing left a
+transaction open for four and a half minutes.
+
+To see which values were lost, run `out/txlog --fields examples/shop.log`. The report then gains a third
+line and a section, which say that the new phone number was lost, and that nobody has changed the field
+since:
+
+```
+1 lost edit, 1 unchanged since. 0 unsure.
+
+Lost edits
+==========
+customers/42: put back, unchanged since
+  was    phone=555-0100
+  lost   phone=555-0199  (line 5)
+  wrote  phone=555-0100  (line 10)
+```
+
+To check your own logs, run `txlog [options] [LOG...]`. It merges the logs by time, and reads standard
+input if no log is named, or for `-`. It exits with 0 if no update was lost, 1 if one was, and 2 for an
+error.
 
 | Option | Effect |
 |-|-|
@@ -48,7 +79,58 @@ update was lost, 1 if one was, and 2 for an error.
 | `--idle TIME` | Lists pauses of this long or longer in an open transaction. It's `30s` by default. |
 | `--autocommit` | A statement outside `begin` commits at once. Otherwise it starts a transaction. |
 
-## The log
+## What is proved, and what is only tested
+The reasoning about your statements is proved, so it holds for every log, in any run that doesn't crash
+or run out of memory:
+- Every statement belongs to exactly one transaction. A write never counts as surviving if its
+  transaction rolled it back, wholly or to a savepoint.
+- An update is found to be lost exactly when another transaction committed a surviving write to the row
+  between the update's read and its write.
+- The lost edits and the long pauses that are found are just those that the rules below give.
+- After a report, the exit code says whether an update was lost. If a line is refused, there's no report.
+
+Getting the statements in and the findings out is only tested. That covers reading the command line,
+splitting a log into lines, understanding each line and its fields, deciding what gets a warning, and
+printing the report. [The checks in detail](#the-checks-in-detail) says just where each proof stops.
+
+## Limits
+The program knows only what the logs tell it, so these can mislead you.
+
+When you write the logs:
+- The logger has to escape CR and LF. Either one ends a line, even between quotes, and what follows is
+  read as another line.
+- The logs' clocks have to agree, since statements are put in order by their times.
+- A row has to be spelled one way. `x` and `X` are two rows.
+- Log an empty field as `email=`. If you leave it out, adding or clearing it goes unseen.
+
+When the report finds nothing:
+- A forgotten `--autocommit` can hide lost updates, since a write with no `commit` after it then never
+  counts as committed.
+- A read and a write in different transactions aren't reported, as when a form is loaded and later saved.
+- Reads are taken to see the latest commit. Under snapshot isolation, a repeated read sees older data
+  than that, and so can hide a lost update.
+
+When you act on the report:
+- Copy a value from the log, and not from the report. A tab is shown as a space, a direction mark as
+  U+FFFD, and a timeline joins runs of spaces.
+- `changed at` doesn't mean repaired. It only says that a later commit set the field to another value.
+- A log that ends before the others makes its open transactions look idle.
+
+The rules below have the finer limits, such as those of coarse times, rotated logs and partial notes.
+
+### Time and memory
+The whole log is held in memory: 3 million lines took 2 seconds and 800 MB. If many transactions
+race for one row, the report can still outgrow the log, and with `--all` it can be far larger.
+
+What `--fields` costs depends on the notes. On 3 million lines with short notes, nearly all of them in
+lost updates, it added 20% to 40% to the time, and up to 500 MB. On a million lines with 31 fields in
+each note, it added about 60% to the time, and 1.2 GB. Another log of that size took nearly three times
+as long with it.
+
+## The rules in detail
+NOTES.md has the rules that must always hold, and the finest points.
+
+### The log
 Each line is `TIME CONNECTION STATEMENT`, where the time is in RFC 3339. It ends at LF, CRLF or a lone
 CR, even in a note. Blank lines, and lines that start with `#`, are ignored. Any other line that can't
 be understood is an error. The statements are:
@@ -68,12 +150,13 @@ can't go back, so name rotated logs oldest first.
 
 A log can't show whether its last line is whole, as when it was copied while it was being written. So
 a statement with no line end still counts, but gets the warning `no line end, so it may be cut short`,
-after the line's other warnings. That doesn't change the exit code.
+after the line's other warnings. If it can't be understood, it's an error like any other line. No
+warning changes the exit code.
 
 Name each log, rather than joining them with `cat`. Only a line end ends a note or a comment, so
 joining a log that lacks its last line end to another can hide a statement.
 
-### A log that starts inside a transaction
+#### A log that starts inside a transaction
 With `--autocommit`, a rotated log may lack a transaction's `begin`. So take a connection's first
 `begin`, `commit`, `rollback` or `disconnect` in all the logs. If it's `commit` or `rollback`, then it
 and the connection's earlier statements, if there are any, are one transaction, and it gets a warning.
@@ -84,11 +167,11 @@ The log can't always settle this:
 - A cut transaction that disconnects or never ends goes unnoticed, and its writes count as committed.
   So does one that sends a second `begin`, for the writes before that.
 
-## What counts as a lost update
+### What counts as a lost update
 A transaction read a row, another committed a write to it, and then the first wrote the row and
 committed, without having read the new data. Both writes have to survive. Reads are taken to see the
 latest commit (read committed). If the other commit comes only after the write, there's a warning of
-an overlap instead. NOTES.md has the finer points.
+an overlap instead.
 
 Every lost update gets a timeline, which shows the last write that it overwrote. Any others that it
 missed are listed below that: the latest five and a count of the rest, or with `--all`, every one.
@@ -97,19 +180,8 @@ Times in timelines and in `--all`'s list have 3, 6 or 9 decimal places: the fewe
 statement's time in all the logs exactly. So two statements are shown with the same time only if they're
 a tie.
 
-## Which edits were lost
-With `--fields`, the example's report gains a third line and a section:
-
-```
-1 lost edit, 1 unchanged since. 0 unsure.
-
-Lost edits
-==========
-customers/42: put back, unchanged since
-  was    phone=555-0100
-  lost   phone=555-0199  (line 5)
-  wrote  phone=555-0100  (line 10)
-```
+### Which edits were lost
+These rules apply with `--fields`.
 
 Spaces and tabs split a note into words, except between double quotes, where a backslash escapes the
 next character. A field is a word `NAME=VALUE`, split at its first `=`, whose name isn't empty and has
@@ -157,7 +229,7 @@ It can only go by the notes:
   so can two values that are both shown as U+FFFD.
 - `unchanged since` covers the commits in the logs, up to their end. Later reads aren't looked at.
 
-### Ignoring a noisy field
+#### Ignoring a noisy field
 With `--ignore NAME`, a change to that field isn't an edit. The field gets no entry, isn't counted, and
 can't make an update unsure. The third line ends by naming what's ignored, once each and in byte order:
 
@@ -175,7 +247,7 @@ can't make an update unsure. The third line ends by naming what's ignored, once 
   gets `unsure what PLACE overwrote`.
 - The other fields' entries, every timeline and warning, and the exit code stay as they are.
 
-## How it's checked
+## The checks in detail
 Proved, for any run that doesn't crash or run out of memory:
 - **Reading.** Blank lines and comments are ignored. Any other line gives one statement, or else an
   error. After a bad line or a failed read there's no report, and the exit code is 2.
@@ -219,8 +291,8 @@ What comes before and after those steps is only tested:
 - **The input.** Reading every log that's named, in that order, splitting it into numbered lines, and
   noticing a missing line end. Understanding a line's time and words, and splitting a note into fields.
   Taking `--all`, `--fields` and `--ignore` from the command line, and refusing a wrong use of `--ignore`.
-- **The report.** Printing each finding, with the right words, times, counts and warnings, and giving
-  each entry once and in order.
+- **The report.** Deciding what gets a warning. Printing each finding, with the right words, times and
+  counts, and giving each entry once and in order.
 
 The tests run generated logs through a toy database, and compare every line of the report and the exit
 code with what happened there. Those logs come in several files, and have ties and times to the
@@ -228,7 +300,16 @@ nanosecond. They're run with and without `--fields` and `--ignore`, to test that
 third line and the lost edits. Padding, wrapping, escaping, dates and error messages have smaller tests
 of their own.
 
-The whole log is held in memory: 3 million lines took 2 seconds and 800 MB. If many transactions
-race for one row, the report can still outgrow the log, and with `--all` it can be far larger.
-On 3 million lines that are nearly all lost updates, `--fields` added about 20% to the time, and up to
-500 MB.
+## Finding your way in the code
+| To change | Look in src/ at |
+|-|-|
+| The command line and exit codes | main |
+| How logs are read | input, log |
+| Transactions, and what each read saw | grouping, savepoints, history, versions, reads |
+| What's found | analysis, which gathers updates, edits, idle, warnings and precision |
+| Lost edits | fields, trail, commits and edits, whose rules and proofs are in edits/ |
+| What's printed | report, picks, timeline |
+
+A module's own tests are beside it. Those that run the whole command are in src/command/, with a file
+for each subject, and the scripts in test/ run the built program on pipes and large logs. To check a
+change, run `stet prove --thorough` and then `stet test --thorough --scripts`.
