@@ -69,7 +69,6 @@ fn repair_of(commits: Commits, name: [u8], lost: Mention, wrote: Mention) -> Men
     }
   } by {
     prove not lasts(history, row, name, wrote, next.version.commit + 1)
-    prove first_change is some(first) and first.version.commit == next.version.commit
   }
 
   change = try first_change
