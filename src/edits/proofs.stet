@@ -44,11 +44,12 @@ pub proof fn changed_fields_are_not_called_unchanged(
   require is_finding(history, ignored, update, finding) and finding.entries.has(entry)
   require is_version(history, update.row, later) and later.commit > update.version.commit
 
-  claim if is_blank(history, update.row, later) { not entry.sequel.is_unchanged() }
+  spec unchanged = Sequel { restored_at: none, ending: :unchanged }
+  claim if is_blank(history, update.row, later) { entry.sequel != unchanged }
   claim every value: [u8] {
     if sets(history, update.row, entry.name, Mention { version: later, value })
         and value != entry.wrote.value {
-      not entry.sequel.is_unchanged()
+      entry.sequel != unchanged
     }
   }
 }
